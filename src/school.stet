@@ -1,0 +1,56 @@
+// What a carnival is made of: the groups that parade, and the avenue that they go down.
+//
+// Distances are whole centimeters and times are whole seconds, so that a parade comes out exactly
+// the same on every machine.
+
+pub const name = "Unidos do Vaga-Lume"
+pub const meter = 100
+
+// A wing is a block of dancers in one costume. Performers are dancers who stop for each judge.
+pub table Kind | length: Int | is_dancing: Bool {
+  wing         | 1200        | true
+  performers   | 1000        | true
+  drummers     | 1800        | false
+  float        | 1800        | false
+}
+
+// Paces are in centimeters a second. A group strolls when it leads, and hurries to close a gap.
+// `strain` is how quickly the costume tires a dancer who can't hear the drums.
+pub table Weight | stroll: Int | hurry: Int | strain: Int {
+  light          | 54          | 85         | 2
+  medium         | 50          | 70         | 3
+  heavy          | 45          | 58         | 4
+}
+
+pub type Chapter = Int where 1 <= it <= 9
+pub type Pause = Int where 0 <= it <= 60
+
+pub data Group {
+  name: Text,
+  kind: Kind,
+  weight: Weight,
+  // A group with no chapter is no part of the story, and may go anywhere.
+  chapter: Chapter? = none,
+  // How long it performs for each judge.
+  pause: Pause = 0,
+  about: Text = "",
+} where (pause > 0) == (kind is :performers), "performers stop, and nobody else does"
+
+pub data Judge {
+  name: Text,
+  // How far the judge's box is from the starting line.
+  position: Int,
+  // The widest gap that this judge lets pass, in meters.
+  tolerance: Size,
+}
+
+pub data Avenue { length: Int, time_limit: Size, judges: List<Judge> }
+
+pub data Carnival {
+  theme: Text,
+  advice: Text,
+  chapters: List<Text>,
+  // In the order that they turned up, which is where the player starts from.
+  groups: List<Group>,
+  avenue: Avenue,
+}
