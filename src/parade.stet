@@ -1,0 +1,114 @@
+// Marches a lineup down the avenue, a second at a time, and keeps every second for the judges and
+// the screen. A group's place is its index in the lineup, so place 0 leads.
+import ./school { Avenue, Group }
+
+// The gap that groups like to keep, and the smallest that they can be squeezed into.
+const usual_gap = 400
+const tightest_gap = 100
+
+// The pace at which a group shuffles up behind one that has stopped.
+const shuffle = 15
+
+pub type Activity = marching | hurrying | holding_back | held_up | performing
+
+pub data Marcher {
+  // Measured from the starting line, so it's negative until the group has entered.
+  front: Int,
+  length: Int,
+  activity: Activity = :marching,
+  performances: Size = 0,
+  pause_left: Size = 0,
+}
+
+pub fn Marcher.back(self) -> Int { @front - @length }
+pub fn Marcher.middle(self) -> Int { @front - @length / 2 }
+
+// Where everyone is at one second.
+pub type Column { pub readonly marchers: List<Marcher> }
+  // Each group is wholly behind the one before it.
+  claim every place in 1..@marchers.size { @marchers[place].front < @marchers[place - 1].back() }
+
+// The empty stretch between the group at `place` and the one before it.
+pub fn Column.gap_before(self, place: Int) -> Int {
+  @marchers[place - 1].back() - @marchers[place].front
+}
+
+pub data Parade { lineup: List<Group>, avenue: Avenue, seconds: List<Column> }
+
+pub fn Parade.duration(self) -> Int { @seconds.size - 1 }
+
+// With no ports, this can't read a clock or roll a die: its arguments alone decide the parade.
+pub fn march(lineup: [Group], avenue: Avenue) -> Parade uses nothing {
+  var seconds = List<Column>(), column = line_up(lineup)
+  while column.marchers.any(marcher => marcher.back() < avenue.length) {
+    next = column.after_a_second(lineup, avenue)
+    seconds.push(column)
+    column = next
+  }
+
+  seconds.push(column)
+  Parade { lineup, avenue, seconds }
+}
+
+// The column as it waits behind the starting line.
+pub fn line_up(lineup: [Group]) -> Column {
+  var marchers = List<Marcher>()
+  for group in lineup {
+    front = if marchers.last() is some(ahead) { ahead.back() - usual_gap } else { 0 }
+    marchers.push(Marcher { front, length: group.kind.length })
+  }
+
+  Column { marchers }
+}
+
+// Groups move from the front to the back, so each one sees the room that has just been made for it.
+fn Column.after_a_second(self, lineup: [Group], avenue: Avenue) -> Column {
+  var marchers = List<Marcher>()
+  for place, marcher in @marchers {
+    group = lineup[place]
+    room = marchers.last().map(ahead => ahead.back() - marcher.front)
+    gap_behind = if place + 1 < @marchers.size { @gap_before(place + 1) } else { 0 }
+    marchers.push(marcher.stepped(group, choose_step(group, room, gap_behind), avenue))
+  }
+
+  Column { marchers }
+}
+
+data Step { stride: Size, activity: Activity }
+
+// `room` is the distance to the group ahead, or none for the leader, who sets the pace.
+fn choose_step(group: Group, room: Int?, gap_behind: Int) -> Step {
+  gap = room else return Step { stride: group.weight.stroll, activity: :marching }
+
+  // Dancers keep midway between their neighbors, which shares one wide gap among several small
+  // ones. Floats and drummers don't look back.
+  is_sharing = group.kind.is_dancing and gap_behind > usual_gap
+  wanted = if is_sharing { gap - gap_behind } else { max(gap - usual_gap, shuffle) }
+  stride = max(min(min(wanted, group.weight.hurry), gap - tightest_gap), 0)
+  activity: Activity = match stride {
+    _ if stride == group.weight.hurry => :hurrying
+    _ if is_sharing and gap > usual_gap and stride < group.weight.stroll * 3 / 4 => :holding_back
+    _ if stride <= shuffle => :held_up
+    else => :marching
+  }
+
+  Step { stride, activity }
+}
+
+// Takes the step, unless the group is performing, or comes level with a judge partway through it.
+fn Marcher.stepped(self, group: Group, step: Step, avenue: Avenue) -> Marcher {
+  if @pause_left > 0 {
+    return Marcher { ..self, pause_left: @pause_left - 1, activity: :performing }
+  }
+
+  moved = Marcher { ..self, front: @front + step.stride, activity: step.activity }
+  judge = avenue.judges.get(@performances) else return moved
+  if group.pause == 0 or moved.middle() < judge.position { return moved }
+
+  Marcher {
+    ..moved,
+    front: @front + max(judge.position - @middle(), 0),
+    performances: @performances + 1,
+    pause_left: group.pause,
+  }
+}

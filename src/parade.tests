@@ -1,0 +1,66 @@
+import ./samples { Sketches, avenue, avenue_of_two_judges, float, lineup_of, performers, wing }
+
+fn Parade.widest_gap_before(self, place: Int) -> Int {
+  @seconds.map(column => column.gap_before(place)).max() else panic("a parade has a first second")
+}
+
+test "a parade lasts until its last group is over the line, and heavy costumes take longer" {
+  // The avenue and the wing come to 162 meters.
+  expect march([wing("A", :light)], avenue()).duration() == 300
+  expect march([wing("A", :medium)], avenue()).duration() == 324
+  expect march([wing("A", :heavy)], avenue()).duration() == 360
+}
+
+test "a column with nothing to stop for keeps its spacing" {
+  parade = march([wing("A"), float("B"), wing("C")], avenue())
+  expect parade.seconds.all(column => column.gap_before(1) == 400 and column.gap_before(2) == 400)
+}
+
+test "performers stop level with each judge for their whole pause" {
+  parade = march([performers("A", 20)], avenue_of_two_judges())
+  stops = parade.seconds.map(column => column.marchers[0]).filter(it => it.activity is :performing)
+  expect stops.map(it => it.middle()) == List.filled(20, 5000) + List.filled(20, 11_000)
+}
+
+test "the groups behind a performance bunch up" {
+  parade = march([performers("A", 60), wing("B")], avenue())
+  expect parade.seconds.map(column => column.gap_before(1)).min() == 100
+}
+
+test "a float rolls away from a performance, but dancers share the gap" {
+  behind_float = march([wing("A"), float("B"), performers("C", 30)], avenue())
+  expect behind_float.widest_gap_before(1) == 400
+  expect behind_float.widest_gap_before(2) / 100 == 20  // 4 meters, and 30 seconds at 54 cm
+
+  behind_wing = march([wing("A"), wing("B"), performers("C", 30)], avenue())
+  expect behind_wing.widest_gap_before(1) / 100 == 12
+  expect behind_wing.widest_gap_before(2) / 100 == 12
+}
+
+test "a heavy group is slower than a light one to catch up after a performance" {
+  light = march([wing("A"), performers("B", 30), float("C", :light)], avenue())
+  heavy = march([wing("A"), performers("B", 30), float("C", :heavy)], avenue())
+  expect light.widest_gap_before(2) == 400 and heavy.widest_gap_before(2) > 700
+}
+
+test "any lineup gets to the end with no overlap, backward step or jump" (sketches: Sketches) {
+  parade = march(lineup_of(sketches), avenue_of_two_judges())
+  for second, column in parade.seconds {
+    for place, marcher in column.marchers {
+      expect column.marchers[..place].all(ahead => marcher.front < ahead.back())
+      if second > 0 {
+        stride = marcher.front - parade.seconds[second - 1].marchers[place].front
+        expect 0 <= stride <= parade.lineup[place].weight.hurry
+      }
+    }
+  }
+
+  for place, marcher in parade.seconds[parade.duration()].marchers {
+    expect marcher.back() >= 15_000
+    expect marcher.performances == if parade.lineup[place].kind is :performers { 2 } else { 0 }
+  }
+}
+
+test "the same order gives the same parade" (sketches: Sketches) {
+  expect march(lineup_of(sketches), avenue()) == march(lineup_of(sketches), avenue())
+}
