@@ -9,12 +9,23 @@ const tightest_gap = 100
 // The pace at which a group shuffles up behind one that has stopped.
 const shuffle = 15
 
+// How far the drums carry, from the nearest drummer to the nearest dancer.
+pub const earshot = 3000
+pub const full_energy = 10_000
+const recovery_each_second = 10
+
+// Beyond earshot, each stretch of this length costs a dancer their costume's strain every second.
+const fading_distance = 600
+
+pub type Energy = Int where 0 <= it <= full_energy
+
 pub type Activity = marching | hurrying | holding_back | held_up | performing
 
 pub data Marcher {
   // Measured from the starting line, so it's negative until the group has entered.
   front: Int,
   length: Int,
+  energy: Energy = full_energy,
   activity: Activity = :marching,
   performances: Size = 0,
   pause_left: Size = 0,
@@ -31,6 +42,19 @@ pub type Column { pub readonly marchers: List<Marcher> }
 // The empty stretch between the group at `place` and the one before it.
 pub fn Column.gap_before(self, place: Int) -> Int {
   @marchers[place - 1].back() - @marchers[place].front
+}
+
+// How far the group at `place` is from the nearest drummers, or none if the lineup has none.
+pub fn Column.distance_to_drums(self, lineup: [Group], place: Int) -> Int? {
+  listener = @marchers[place]
+  var nearest: Int? = none
+  for source, marcher in @marchers {
+    if lineup[source].kind is not :drummers { continue }
+    distance = max(max(marcher.back() - listener.front, listener.back() - marcher.front), 0)
+    nearest = min(distance, nearest else distance)
+  }
+
+  nearest
 }
 
 pub data Parade { lineup: List<Group>, avenue: Avenue, seconds: List<Column> }
@@ -68,26 +92,43 @@ fn Column.after_a_second(self, lineup: [Group], avenue: Avenue) -> Column {
     group = lineup[place]
     room = marchers.last().map(ahead => ahead.back() - marcher.front)
     gap_behind = if place + 1 < @marchers.size { @gap_before(place + 1) } else { 0 }
-    marchers.push(marcher.stepped(group, choose_step(group, room, gap_behind), avenue))
+    step = choose_step(group, marcher.energy, room, gap_behind)
+    energy = marcher.next_energy(group, @distance_to_drums(lineup, place))
+    marchers.push(Marcher { ..marcher.stepped(group, step, avenue), energy })
   }
 
   Column { marchers }
 }
 
+// Only dancers tire, and only once they've entered the avenue.
+fn Marcher.next_energy(self, group: Group, distance_to_drums: Int?) -> Energy {
+  if not group.kind.is_dancing or @front <= 0 { return @energy }
+  distance = distance_to_drums else return @energy
+  if distance <= earshot { return min(@energy + recovery_each_second, full_energy) }
+  max(@energy - (distance - earshot).ceil_div(fading_distance) * group.weight.strain, 0)
+}
+
+// A group with no energy left still makes four fifths of its pace, so no parade grinds to a halt.
+fn tired_pace(fresh_pace: Int, energy: Energy) -> Int {
+  fresh_pace * (4 * full_energy + energy) / (5 * full_energy)
+}
+
 data Step { stride: Size, activity: Activity }
 
 // `room` is the distance to the group ahead, or none for the leader, who sets the pace.
-fn choose_step(group: Group, room: Int?, gap_behind: Int) -> Step {
-  gap = room else return Step { stride: group.weight.stroll, activity: :marching }
+fn choose_step(group: Group, energy: Energy, room: Int?, gap_behind: Int) -> Step {
+  stroll = tired_pace(group.weight.stroll, energy)
+  hurry = tired_pace(group.weight.hurry, energy)
+  gap = room else return Step { stride: stroll, activity: :marching }
 
   // Dancers keep midway between their neighbors, which shares one wide gap among several small
   // ones. Floats and drummers don't look back.
   is_sharing = group.kind.is_dancing and gap_behind > usual_gap
   wanted = if is_sharing { gap - gap_behind } else { max(gap - usual_gap, shuffle) }
-  stride = max(min(min(wanted, group.weight.hurry), gap - tightest_gap), 0)
+  stride = max(min(min(wanted, hurry), gap - tightest_gap), 0)
   activity: Activity = match stride {
-    _ if stride == group.weight.hurry => :hurrying
-    _ if is_sharing and gap > usual_gap and stride < group.weight.stroll * 3 / 4 => :holding_back
+    _ if stride == hurry => :hurrying
+    _ if is_sharing and gap > usual_gap and stride < stroll * 3 / 4 => :holding_back
     _ if stride <= shuffle => :held_up
     else => :marching
   }

@@ -1,4 +1,6 @@
-import ./samples { Sketches, avenue, avenue_of_two_judges, float, lineup_of, performers, wing }
+import ./samples {
+  Sketches, avenue, avenue_of_two_judges, drummers, float, lineup_of, performers, wing,
+}
 
 fn Parade.widest_gap_before(self, place: Int) -> Int {
   @seconds.map(column => column.gap_before(place)).max() else panic("a parade has a first second")
@@ -41,6 +43,35 @@ test "a heavy group is slower than a light one to catch up after a performance" 
   light = march([wing("A"), performers("B", 30), float("C", :light)], avenue())
   heavy = march([wing("A"), performers("B", 30), float("C", :heavy)], avenue())
   expect light.widest_gap_before(2) == 400 and heavy.widest_gap_before(2) > 700
+}
+
+fn final_energies(lineup: [Group]) -> List<Int> {
+  parade = march(lineup, avenue())
+  parade.seconds[parade.duration()].marchers.map(marcher => Int(marcher.energy))
+}
+
+test "dancers tire beyond earshot of the drums, and the farther the faster" {
+  energies = final_energies([drummers(), wing("A"), wing("B"), wing("C"), wing("D")])
+  expect energies[..3] == [full_energy; 3]
+  expect full_energy > energies[3] > energies[4]
+}
+
+test "the drums carry forward too, and floats never tire" {
+  energies = final_energies([wing("A"), float("B"), float("C"), float("D"), wing("E"), drummers()])
+  expect energies[0] < full_energy and energies[1..] == [full_energy; 5]
+}
+
+test "a heavy costume tires faster, and dancers recover when they hear the drums again" {
+  marcher = Marcher { front: 1, length: 1200, energy: 5000 }
+  expect marcher.next_energy(wing("A", :light), earshot + 1) == 4998
+  expect marcher.next_energy(wing("A", :heavy), earshot + 1) == 4996
+  expect marcher.next_energy(wing("A", :heavy), earshot) == 5010
+}
+
+test "a tired leader slows the whole parade" {
+  near = march([wing("A"), drummers(), float("B"), float("C")], avenue())
+  far = march([wing("A"), float("B"), float("C"), drummers()], avenue())
+  expect near.duration() < far.duration()
 }
 
 test "any lineup gets to the end with no overlap, backward step or jump" (sketches: Sketches) {
