@@ -1,6 +1,6 @@
 // Turns a parade into a scorecard. The score is perfect until a mark takes points off it.
-import ./parade { Column, Parade }
-import ./school { Judge, meter }
+import ./parade { Column, Parade, full_energy }
+import ./school { Group, Judge, meter }
 
 pub const perfect_score = 100
 
@@ -8,9 +8,19 @@ pub const perfect_score = 100
 pub const sight = 1500
 pub const most_points_for_a_gap = 10
 
+// Dancers with less energy than this look flat.
+pub const lively_energy = full_energy / 2
+pub const points_for_looking_flat = 2
+pub const points_for_each_chapter_back = 4
+pub const late_seconds_for_each_point = 10
+
 pub data Gap { judge: Text, ahead: Text, behind: Text, meters: Int }
 
-pub type Fault = gap(Gap)
+pub type Fault =
+  | gap(Gap)
+  | flat(judge: Text, group: Text)
+  | story(earlier: Text, later: Text)
+  | late(seconds: Int)
 
 // `second` and `place` say when to look, and at which group. For a gap, it's the group behind.
 pub data Mark { fault: Fault, points: Int, second: Size, place: Size }
@@ -18,8 +28,13 @@ pub data Mark { fault: Fault, points: Int, second: Size, place: Size }
 pub fn Mark.reason(self) -> Text {
   match @fault {
     :gap(gap) => "{gap.judge} saw {gap.meters} m between {gap.ahead} and {gap.behind}"
+    :flat(judge, group) => "{judge} saw {group} go by with no energy"
+    :story(earlier, later) => "The story runs backward: {earlier}, then {later}"
+    :late(seconds) => "The parade ran {clock(seconds)} over its time"
   }
 }
+
+pub fn clock(seconds: Int) -> Text { "{seconds / 60}:{(seconds % 60).zero_pad(2)}" }
 
 // The marks are in the order that they were given.
 pub data Scorecard { marks: List<Mark> }
@@ -27,7 +42,8 @@ pub data Scorecard { marks: List<Mark> }
 pub fn Scorecard.score(self) -> Int { perfect_score - @marks.sum(mark => mark.points) }
 
 pub fn score_parade(parade: Parade) -> Scorecard uses nothing {
-  Scorecard { marks: gap_marks(parade).sorted_by(mark => mark.second) }
+  marks = gap_marks(parade) + flat_marks(parade) + story_marks(parade) + late_marks(parade)
+  Scorecard { marks: marks.sorted_by(mark => mark.second) }
 }
 
 // Each judge marks each gap once, at the widest that they saw it.
@@ -66,4 +82,68 @@ pub fn meters_seen(column: Column, judge: Judge, place: Size) -> Int {
   is_in_sight = column.marchers[place].front <= judge.position + sight
     and column.marchers[place - 1].back() >= judge.position - sight
   if is_in_sight { column.gap_before(place) / meter } else { 0 }
+}
+
+// Each judge looks at each group's energy once, as it comes level with their box.
+fn flat_marks(parade: Parade) -> List<Mark> {
+  var marks = List<Mark>()
+  for judge in parade.avenue.judges {
+    for place, group in parade.lineup {
+      second = parade.arrival(place, judge.position)
+      if parade.seconds[second].marchers[place].energy >= lively_energy { continue }
+      marks.push(Mark {
+        fault: :flat(judge.name, group.name),
+        points: points_for_looking_flat,
+        second,
+        place,
+      })
+    }
+  }
+
+  marks
+}
+
+// A group that takes the story backward is marked as it enters the avenue.
+fn story_marks(parade: Parade) -> List<Mark> {
+  var marks = List<Mark>()
+  for place, group in parade.lineup {
+    setback = story_setback(parade.lineup, place) else continue
+    marks.push(Mark {
+      fault: :story(parade.lineup[setback.from].name, group.name),
+      points: setback.chapters * points_for_each_chapter_back,
+      second: parade.arrival(place, 0),
+      place,
+    })
+  }
+
+  marks
+}
+
+// `from` is the place of the group that told the later chapter.
+pub data Setback { from: Size, chapters: Int }
+
+// How far the group at `place` takes the story back from the last group that told any of it.
+pub fn story_setback(lineup: [Group], place: Size) -> Setback? {
+  chapter = try lineup[place].chapter
+  for from in reverse 0..place {
+    previous = lineup[from].chapter else continue
+    return if previous > chapter { Setback { from, chapters: previous - chapter } } else { none }
+  }
+
+  none
+}
+
+fn late_marks(parade: Parade) -> List<Mark> {
+  overtime = parade.duration() - parade.avenue.time_limit
+  if overtime <= 0 { return [] }
+
+  points = overtime.ceil_div(late_seconds_for_each_point)
+  [
+    Mark {
+      fault: :late(overtime),
+      points,
+      second: parade.duration(),
+      place: parade.lineup.size - 1,
+    },
+  ]
 }

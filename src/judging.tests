@@ -1,5 +1,7 @@
 import ./parade { march }
-import ./samples { Sketches, avenue, avenue_of_two_judges, float, lineup_of, performers, wing }
+import ./samples {
+  Sketches, avenue, avenue_of_two_judges, drummers, float, lineup_of, performers, wing,
+}
 import ./school { Avenue, Group }
 
 // Each mark as its points and its reason.
@@ -67,4 +69,47 @@ test "the gaps that are marked are just those that a judge could see" (sketches:
   }
 
   expect marked == gaps_by_looking(parade)
+}
+
+test "each judge marks dancers who have run out of energy by then" {
+  lineup = [drummers(), float("A"), float("B"), float("C"), float("D"), wing("Tail", :heavy)]
+  expect marks_for(lineup, avenue_of_two_judges()).filter(mark => mark.contains("energy"))
+    == ["2 Beto saw Tail go by with no energy"]
+}
+
+test "the story may repeat a chapter, and have other groups between its chapters" {
+  lineup = [wing("A", chapter: 1), float("B"), wing("C", chapter: 1), wing("D", chapter: 3)]
+  expect marks_for(lineup, avenue()).is_empty()
+}
+
+test "the story loses four points for each chapter that it goes back" {
+  lineup = [wing("C", chapter: 3), float("X"), wing("A", chapter: 1), wing("B", chapter: 2)]
+  expect marks_for(lineup, avenue()) == ["8 The story runs backward: C, then A"]
+}
+
+test "the story is unmarked only if its chapters are in sequence" (sketches: Sketches) {
+  lineup = lineup_of(sketches)
+  is_marked = score_parade(march(lineup, avenue())).marks.any(mark => mark.fault is :story(_, _))
+  expect is_marked == not lineup.filter_map(group => group.chapter).is_sorted()
+}
+
+// This parade takes 300 seconds.
+fn marks_with_limit(time_limit: Size) -> List<Text> {
+  marks_for([wing("A")], Avenue { ..avenue(), time_limit })
+}
+
+test "a late parade loses a point for each ten seconds or part of them" {
+  expect marks_with_limit(300).is_empty()
+  expect marks_with_limit(299) == ["1 The parade ran 0:01 over its time"]
+  expect marks_with_limit(290) == ["1 The parade ran 0:10 over its time"]
+  expect marks_with_limit(239) == ["7 The parade ran 1:01 over its time"]
+}
+
+test "every mark costs something, at a moment that can be replayed" (sketches: Sketches) {
+  parade = march(lineup_of(sketches), Avenue { ..avenue_of_two_judges(), time_limit: 400 })
+  marks = score_parade(parade).marks
+  expect marks.map(mark => mark.second).is_sorted()
+  for mark in marks {
+    expect mark.points > 0 and mark.second <= parade.duration() and mark.place < sketches.size
+  }
 }

@@ -61,6 +61,12 @@ pub data Parade { lineup: List<Group>, avenue: Avenue, seconds: List<Column> }
 
 pub fn Parade.duration(self) -> Int { @seconds.size - 1 }
 
+// The second at which the middle of the group at `place` reaches a position on the avenue.
+pub fn Parade.arrival(self, place: Size, position: Int) -> Size {
+  @seconds.find_where(column => column.marchers[place].middle() >= position)
+    else panic("every group goes the whole length of the avenue")
+}
+
 // With no ports, this can't read a clock or roll a die: its arguments alone decide the parade.
 pub fn march(lineup: [Group], avenue: Avenue) -> Parade uses nothing {
   var seconds = List<Column>(), column = line_up(lineup)
