@@ -1,7 +1,7 @@
 // The carnivals that the player can choose from, easiest first.
 import ./school { Avenue, Carnival, Group, Judge, meter }
 
-pub const all: List<Carnival> = [river()]
+pub const all: List<Carnival> = [river(), moon(), ants(), firefly()]
 
 fn river() -> Carnival {
   Carnival {
@@ -31,11 +31,12 @@ fn river() -> Carnival {
         about: "Last year's dragon, with a funnel on it.",
       },
       Group {
-        name: "Flag Couple",
+        name: "Whirlpool",
         kind: :performers,
         weight: :light,
-        pause: 30,
-        about: "Dalva and Tião show the school's flag to every judge.",
+        chapter: 2,
+        pause: 26,
+        about: "They spin for every judge, and nobody behind them can get by.",
       },
       Group {
         name: "Leaping Fish",
@@ -50,10 +51,233 @@ fn river() -> Carnival {
       length: 220 * meter,
       time_limit: 660,
       judges: [
-        Judge { name: "Dona Célia", position: 70 * meter, tolerance: 10 },
-        Judge { name: "Seu Otávio", position: 160 * meter, tolerance: 9 },
+        Judge { name: "Dona Célia", position: 70 * meter, tolerance: 11 },
+        Judge { name: "Seu Otávio", position: 160 * meter, tolerance: 10 },
       ],
     },
+  }
+}
+
+fn moon() -> Carnival {
+  Carnival {
+    theme: "The Night the Moon Came to Market",
+    advice: "Dancers fade far from the drums, heavy ones first. Floats never tire.",
+    chapters: ["Dusk", "Midnight", "Dawn"],
+    groups: [
+      drummers(),
+      Group {
+        name: "Fruit Sellers",
+        kind: :wing,
+        weight: :heavy,
+        chapter: 2,
+        about: "A whole stall on every head, and the pineapples are real.",
+      },
+      Group {
+        name: "Great Rooster",
+        kind: :float,
+        weight: :medium,
+        chapter: 3,
+        about: "He crows, if the man inside remembers to pull the rope.",
+      },
+      Group {
+        name: "Lamplighters",
+        kind: :wing,
+        weight: :medium,
+        chapter: 1,
+        about: "They open the market with lanterns on long poles.",
+      },
+      flag_couple(),
+      Group {
+        name: "Sleepwalkers",
+        kind: :wing,
+        weight: :light,
+        chapter: 3,
+        about: "Pajamas and sequins. Some of them are not acting.",
+      },
+      Group {
+        name: "Full Moon",
+        kind: :float,
+        weight: :light,
+        chapter: 1,
+        about: "Tissue paper and bamboo, out shopping for a new face.",
+      },
+      Group {
+        name: "Alley Cats",
+        kind: :performers,
+        weight: :light,
+        chapter: 2,
+        pause: 24,
+        about: "The fastest feet in the school, and they want it noticed.",
+      },
+    ],
+    avenue: Avenue {
+      length: 280 * meter,
+      time_limit: 915,
+      judges: [
+        Judge { name: "Dona Célia", position: 60 * meter, tolerance: 11 },
+        Judge { name: "Seu Otávio", position: 140 * meter, tolerance: 11 },
+        Judge { name: "Dona Iara", position: 220 * meter, tolerance: 10 },
+      ],
+    },
+  }
+}
+
+fn ants() -> Carnival {
+  Carnival {
+    theme: "A Banquet for the Queen of the Ants",
+    advice: "The leader sets the pace. A slow one makes small gaps, and a late finish.",
+    chapters: ["Harvest", "Kitchen", "Feast"],
+    groups: [
+      Group {
+        name: "Royal Anthill",
+        kind: :float,
+        weight: :heavy,
+        chapter: 3,
+        about: "Three floors of papier-mâché, with the queen on top.",
+      },
+      Group {
+        name: "Pepper Jugglers",
+        kind: :performers,
+        weight: :medium,
+        chapter: 2,
+        pause: 26,
+        about: "Five peppers each, and nobody may rub their eyes.",
+      },
+      Group {
+        name: "Leaf Cutters",
+        kind: :wing,
+        weight: :light,
+        chapter: 1,
+        about: "Everyone carries a leaf, and no two are the same green.",
+      },
+      Group {
+        name: "Sugar Aunts",
+        kind: :wing,
+        weight: :heavy,
+        chapter: 3,
+        about: "The eldest dancers, whirling in skirts like wedding cakes.",
+      },
+      drummers(),
+      Group {
+        name: "Bean Pot",
+        kind: :float,
+        weight: :medium,
+        chapter: 2,
+        about: "It steams. After the parade, it feeds the drummers.",
+      },
+      Group {
+        name: "Pumpkin Porters",
+        kind: :wing,
+        weight: :heavy,
+        chapter: 1,
+        about: "One pumpkin to every six legs.",
+      },
+      flag_couple(),
+      Group {
+        name: "Little Cooks",
+        kind: :wing,
+        weight: :light,
+        chapter: 2,
+        about: "Tall hats, wooden spoons and no recipe.",
+      },
+    ],
+    avenue: Avenue {
+      length: 280 * meter,
+      time_limit: 930,
+      judges: [
+        Judge { name: "Seu Otávio", position: 60 * meter, tolerance: 12 },
+        Judge { name: "Dona Iara", position: 135 * meter, tolerance: 11 },
+        Judge { name: "Seu Bento", position: 210 * meter, tolerance: 11 },
+      ],
+    },
+  }
+}
+
+fn firefly() -> Carnival {
+  Carnival {
+    theme: "The Firefly Who Lit the City",
+    advice: "When the leaders stop to perform, everyone behind has time to catch up.",
+    chapters: ["Blackout", "Spark", "Swarm", "Daybreak"],
+    groups: [
+      Group {
+        name: "Neon Swarm",
+        kind: :wing,
+        weight: :light,
+        chapter: 3,
+        about: "Two hundred bicycle lamps, all borrowed.",
+      },
+      Group {
+        name: "Shining City",
+        kind: :float,
+        weight: :heavy,
+        chapter: 4,
+        about: "Every window on the hill, and one is yours.",
+      },
+      flag_couple(),
+      Group {
+        name: "Shadow Troupe",
+        kind: :performers,
+        weight: :medium,
+        chapter: 1,
+        pause: 18,
+        about: "They mime the night that the power failed.",
+      },
+      Group {
+        name: "Old Guard",
+        kind: :wing,
+        weight: :heavy,
+        about: "The founders, in white suits and medals. They will not be rushed.",
+      },
+      Group {
+        name: "First Firefly",
+        kind: :float,
+        weight: :light,
+        chapter: 2,
+        about: "The school's own emblem, with a lamp from a lighthouse.",
+      },
+      Group {
+        name: "Spark Dancers",
+        kind: :performers,
+        weight: :light,
+        chapter: 3,
+        pause: 24,
+        about: "They pass one flame from heel to heel.",
+      },
+      drummers(),
+      Group {
+        name: "Candle Bearers",
+        kind: :wing,
+        weight: :medium,
+        chapter: 2,
+        about: "One hand for the candle, and one for the wind.",
+      },
+      Group {
+        name: "Rising Sun",
+        kind: :float,
+        weight: :medium,
+        chapter: 4,
+        about: "Gold all over, and shedding glitter until June.",
+      },
+    ],
+    avenue: Avenue {
+      length: 280 * meter,
+      time_limit: 1020,
+      judges: [
+        Judge { name: "Dona Célia", position: 60 * meter, tolerance: 11 },
+        Judge { name: "Seu Bento", position: 130 * meter, tolerance: 12 },
+        Judge { name: "Dona Iara", position: 200 * meter, tolerance: 11 },
+      ],
+    },
+  }
+}
+
+fn flag_couple() -> Group {
+  Group {
+    name: "Flag Couple",
+    kind: :performers,
+    weight: :light,
+    pause: 30,
+    about: "Dalva and Tião show the school's flag to every judge.",
   }
 }
 

@@ -1,3 +1,6 @@
+import ./judging { score_parade }
+import ./parade { march }
+
 test "a carnival has one set of drummers, and no two groups with the same name" {
   groups = all[each(0..all.size)].groups
   expect groups.count(group => group.kind is :drummers) == 1
@@ -15,4 +18,28 @@ test "the judges sit along the avenue, in order" {
   avenue = all[each(0..all.size)].avenue
   positions = avenue.judges.map(judge => judge.position)
   expect positions.is_sorted() and positions.all(position => 0 < position < avenue.length)
+}
+
+// A perfect order for each carnival, found by trying every order that keeps the story in sequence.
+const solutions: List<List<Int>> = [
+  [1, 2, 4, 3, 5, 0],
+  [4, 6, 0, 3, 1, 7, 5, 2],
+  [2, 6, 1, 5, 4, 8, 3, 7, 0],
+  [2, 4, 3, 7, 5, 8, 0, 6, 9, 1],
+]
+
+test "every carnival has a perfect order, and starts far from it" {
+  index = each(0..all.size)
+  carnival = all[index]
+  expect solutions[index].sorted() == List.filled_by(carnival.groups.size, place => Int(place))
+
+  solved = solutions[index].map(group => carnival.groups[group])
+  expect score_parade(march(solved, carnival.avenue)).score() == 100
+  expect score_parade(march(carnival.groups, carnival.avenue)).score() < 70
+}
+
+test "sorting by chapter isn't enough to win" {
+  carnival = all[each(0..all.size)]
+  by_chapter = carnival.groups.sorted_by(group => Int(group.chapter else 9))
+  expect score_parade(march(by_chapter, carnival.avenue)).score() < 95
 }
