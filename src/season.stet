@@ -1,0 +1,81 @@
+// One attempt at a carnival: arrange the groups, rehearse, make a few changes, and so on until
+// carnival night.
+import ./judging { Scorecard, score_parade }
+import ./parade { Parade, march }
+import ./school { Carnival, Group }
+
+pub const rehearsals = 3
+pub const changes_allowed = 3
+
+pub data Outing { parade: Parade, card: Scorecard }
+
+pub type Season {
+  pub readonly carnival: Carnival,
+  pub readonly lineup: List<Group>,
+  // The lineup before each change that has been made since the last outing.
+  earlier_lineups: List<List<Group>> = [],
+  // The rehearsals so far, and then carnival night. They're large, and the screen's state is copied
+  // for every event, so they're shared.
+  pub readonly outings: List<Frozen<Outing>> = [],
+}
+
+pub fn Season.new(carnival: Carnival) -> Season { Season { carnival, lineup: carnival.groups } }
+
+pub fn Season.is_over(self) -> Bool { @outings.size > rehearsals }
+
+// It's none before the first rehearsal, when changes are free.
+pub fn Season.changes_left(self) -> Int? {
+  if @outings.is_empty() { return none }
+  if @is_over() { 0 } else { changes_allowed - @earlier_lineups.size }
+}
+
+pub fn Season.can_change(self) -> Bool { @changes_left() != 0 }
+
+pub fn Season.can_undo(self) -> Bool { not @earlier_lineups.is_empty() }
+
+// Moves one group any distance, which is one change. Putting it back where it was costs nothing.
+pub fn Season.move(edit self, from: Size, to: Size) {
+  require from < @lineup.size and to < @lineup.size
+  require @can_change()
+
+  if from == to { return }
+  @earlier_lineups.push(@lineup)
+  @lineup = moved(@lineup, from, to)
+}
+
+pub fn moved(lineup: [Group], from: Size, to: Size) -> List<Group> {
+  var groups = copy lineup
+  group = groups.remove(from)
+  groups.insert(to, group)
+  groups
+}
+
+// Takes back the latest change since the last outing, if there is one.
+pub fn Season.undo(edit self) {
+  if @earlier_lineups.pop() is some(lineup) { @lineup = lineup }
+}
+
+// Holds the next rehearsal, or after the last of them, carnival night.
+pub fn Season.go_out(edit self) {
+  require not @is_over()
+
+  parade = march(@lineup, @carnival.avenue)
+  @outings.push(Frozen.of(Outing { card: score_parade(parade), parade }))
+  @earlier_lineups.clear()
+}
+
+pub data Standing { school: Text, score: Int, is_ours: Bool = false }
+
+const rivals: List<Standing> = [
+  Standing { school: "Império da Ladeira", score: 95 },
+  Standing { school: "Mocidade do Cais Velho", score: 90 },
+  Standing { school: "Acadêmicos do Guarda-Chuva", score: 80 },
+  Standing { school: "Estrela do Fim da Linha", score: 65 },
+]
+
+// The league table for our score on carnival night, best first. We win a tie.
+pub fn standings(score: Int) -> List<Standing> {
+  var league = copy rivals
+  league.insert(0, Standing { school: school.name, score, is_ours: true })
+  league.sorted_by(standing => -standing.score)
+}
