@@ -1,0 +1,42 @@
+// The styles, bars and keys that every screen shares.
+import extra/term_ui as ui
+import extra/tui { Frame, Run, Style }
+
+pub const plain = Style {}
+pub const bold = Style { bold: true }
+pub const faint = Style { dim: true }
+pub const good = Style { color: :green }
+pub const warning = Style { color: :yellow }
+pub const bad = Style { color: :red, bold: true }
+
+// Gold on green, which are the school's colors.
+const banner = Style { color: :numbered(228), background: :numbered(22), bold: true }
+
+pub fn title_bar(title: Str, corner: Str) {
+  ui.canvas(height: :fixed(1), (edit frame) => {
+    frame.put(0, 0, " {title}".pad_end(frame.columns), banner)
+    put_right(edit frame, 0, corner, banner)
+  })
+}
+
+// Each pair is a key and what it does.
+pub fn key_bar(keys: [(Str, Str)]) {
+  var runs = List<Run>()
+  for (key, action) in keys {
+    runs.push(Run { text: " {key}", style: Style { color: :cyan, bold: true } })
+    runs.push(Run { text: " {action} ", style: faint })
+  }
+
+  ui.styled_text(runs, wraps: false)
+}
+
+pub fn put_right(edit frame: Frame, row: Int, text: Str, style: Style) {
+  frame.put(frame.columns - text.char_count() - 1, row, text, style)
+}
+
+// Returns -1 for Up or k, and 1 for Down or j.
+pub fn vertical_step() -> Int? {
+  if ui.is_pressed(:up) or ui.is_pressed(:char('k')) { return -1 }
+  if ui.is_pressed(:down) or ui.is_pressed(:char('j')) { return 1 }
+  none
+}

@@ -1,0 +1,97 @@
+// The screen where the player arranges the groups.
+import extra/term_ui as ui
+import extra/tui { Frame, Style }
+import ./chrome { bad, bold, faint, good, plain, warning }
+import /src/judging { clock }
+import /src/parade { Column }
+import /src/play { Play }
+import /src/school { Group, meter }
+
+const story_column = 23
+const kind_column = 36
+const drums_column = 55
+
+pub fn show(edit play: Play) {
+  handle_keys(edit play)
+  chrome.title_bar(play.season.carnival.theme, "Line up")
+  ui.canvas((edit frame) => draw(edit frame, play))
+  if play.carried_from is none {
+    chrome.key_bar([("↑↓", "choose"), ("Space", "pick up"), ("u", "undo"), ("m", "menu")])
+  } else {
+    chrome.key_bar([("↑↓", "carry"), ("Space", "put down"), ("Esc", "put back")])
+  }
+}
+
+fn handle_keys(edit play: Play) {
+  if chrome.vertical_step() is some(step) { play.move_cursor(step) }
+  if play.carried_from is none {
+    if ui.is_pressed(:char(' ')) { play.pick_up() }
+    if ui.is_pressed(:char('u')) { play.season.undo() }
+  } else {
+    if ui.is_pressed(:char(' ')) or ui.is_pressed(:enter) { play.put_down() }
+    if ui.is_pressed(:escape) { play.put_back() }
+  }
+}
+
+fn draw(edit frame: Frame, play: Play) {
+  carnival = play.season.carnival
+  frame.put(1, 0, "Move as many groups as you like.", good)
+  chrome.put_right(edit frame, 0, "Time limit {clock(carnival.avenue.time_limit)}", plain)
+
+  frame.put(1, 1, "First to last", faint)
+  frame.put(story_column, 1, "Story", faint)
+  frame.put(kind_column, 1, "Costume", faint)
+  frame.put(drums_column, 1, "Drums", faint)
+
+  lineup = play.shown_lineup()
+  column = parade.line_up(lineup)
+  for place, group in lineup {
+    row = 2 + place
+    draw_name(edit frame, row, play, group, place)
+    draw_chapter(edit frame, row, carnival.chapters, lineup, place)
+    frame.put(kind_column, row, costume(group), if group.pause > 0 { bold } else { plain })
+    draw_earshot(edit frame, row, column, lineup, place)
+  }
+
+  frame.put(1, frame.rows - 2, lineup[play.cursor].about, Style { italic: true })
+  frame.put(1, frame.rows - 1, carnival.advice, faint)
+}
+
+fn draw_name(edit frame: Frame, row: Int, play: Play, group: Group, place: Size) {
+  is_selected = place == play.cursor
+  is_carried = is_selected and play.carried_from is not none
+  marker = if is_carried { "↕" } else if is_selected { "▸" } else { " " }
+  style = Style { ..if is_carried { warning } else { plain }, reverse: is_selected }
+  frame.put(1, row, marker, bold)
+  frame.put(5, row, " {group.name}".pad_end(17), style)
+}
+
+fn draw_chapter(edit frame: Frame, row: Int, chapters: [Text], lineup: [Group], place: Size) {
+  chapter = lineup[place].chapter else return frame.put(story_column, row, "anywhere", faint)
+  text = "{chapter} {chapters[chapter - 1]}"
+  if judging.story_setback(lineup, place) is none {
+    frame.put(story_column, row, text, plain)
+  } else {
+    frame.put(story_column, row, "{text} !", bad)
+  }
+}
+
+fn costume(group: Group) -> Text {
+  weight = group.weight.name.pad_end(6)
+  match group.kind {
+    :wing => "{weight} dancers"
+    :performers => "{weight} stops {group.pause} s"
+    :drummers => "{weight} drummers"
+    :float => "{weight} float"
+  }
+}
+
+fn draw_earshot(edit frame: Frame, row: Int, column: Column, lineup: [Group], place: Size) {
+  if not lineup[place].kind.is_dancing { return }
+  distance = column.distance_to_drums(lineup, place) else return
+  if distance <= parade.earshot {
+    frame.put(drums_column, row, "near", good)
+  } else {
+    frame.put(drums_column, row, "{distance / meter} m", warning)
+  }
+}
