@@ -1,4 +1,5 @@
 // The carnivals that the player can choose from, easiest first.
+import ./looks
 import ./school { Avenue, Carnival, Group, Judge, meter }
 
 pub const all: List<Carnival> = [river(), moon(), ants(), firefly()]
@@ -11,6 +12,7 @@ fn river() -> Carnival {
     groups: [
       Group {
         name: "Coral Queens",
+        look: looks.coral,
         kind: :wing,
         weight: :heavy,
         chapter: 3,
@@ -18,6 +20,7 @@ fn river() -> Carnival {
       },
       Group {
         name: "Raindrops",
+        look: looks.rain,
         kind: :wing,
         weight: :light,
         chapter: 1,
@@ -25,6 +28,7 @@ fn river() -> Carnival {
       },
       Group {
         name: "Paddle Steamer",
+        look: looks.steamer,
         kind: :float,
         weight: :medium,
         chapter: 2,
@@ -32,6 +36,7 @@ fn river() -> Carnival {
       },
       Group {
         name: "Whirlpool",
+        look: looks.whirlpool,
         kind: :performers,
         weight: :light,
         chapter: 2,
@@ -40,6 +45,7 @@ fn river() -> Carnival {
       },
       Group {
         name: "Leaping Fish",
+        look: looks.fish,
         kind: :wing,
         weight: :medium,
         chapter: 2,
@@ -67,6 +73,7 @@ fn moon() -> Carnival {
       drummers(),
       Group {
         name: "Fruit Sellers",
+        look: looks.fruit,
         kind: :wing,
         weight: :heavy,
         chapter: 2,
@@ -74,6 +81,7 @@ fn moon() -> Carnival {
       },
       Group {
         name: "Great Rooster",
+        look: looks.rooster,
         kind: :float,
         weight: :medium,
         chapter: 3,
@@ -81,6 +89,7 @@ fn moon() -> Carnival {
       },
       Group {
         name: "Lamplighters",
+        look: looks.lamps,
         kind: :wing,
         weight: :medium,
         chapter: 1,
@@ -89,6 +98,7 @@ fn moon() -> Carnival {
       flag_couple(),
       Group {
         name: "Sleepwalkers",
+        look: looks.sleepers,
         kind: :wing,
         weight: :light,
         chapter: 3,
@@ -96,6 +106,7 @@ fn moon() -> Carnival {
       },
       Group {
         name: "Full Moon",
+        look: looks.moon,
         kind: :float,
         weight: :light,
         chapter: 1,
@@ -103,6 +114,7 @@ fn moon() -> Carnival {
       },
       Group {
         name: "Alley Cats",
+        look: looks.cats,
         kind: :performers,
         weight: :light,
         chapter: 2,
@@ -130,6 +142,7 @@ fn ants() -> Carnival {
     groups: [
       Group {
         name: "Royal Anthill",
+        look: looks.anthill,
         kind: :float,
         weight: :heavy,
         chapter: 3,
@@ -137,6 +150,7 @@ fn ants() -> Carnival {
       },
       Group {
         name: "Pepper Jugglers",
+        look: looks.peppers,
         kind: :performers,
         weight: :medium,
         chapter: 2,
@@ -145,6 +159,7 @@ fn ants() -> Carnival {
       },
       Group {
         name: "Leaf Cutters",
+        look: looks.leaves,
         kind: :wing,
         weight: :light,
         chapter: 1,
@@ -152,6 +167,7 @@ fn ants() -> Carnival {
       },
       Group {
         name: "Sugar Aunts",
+        look: looks.sugar,
         kind: :wing,
         weight: :heavy,
         chapter: 3,
@@ -160,6 +176,7 @@ fn ants() -> Carnival {
       drummers(),
       Group {
         name: "Bean Pot",
+        look: looks.bean_pot,
         kind: :float,
         weight: :medium,
         chapter: 2,
@@ -167,6 +184,7 @@ fn ants() -> Carnival {
       },
       Group {
         name: "Pumpkin Porters",
+        look: looks.pumpkins,
         kind: :wing,
         weight: :heavy,
         chapter: 1,
@@ -175,6 +193,7 @@ fn ants() -> Carnival {
       flag_couple(),
       Group {
         name: "Little Cooks",
+        look: looks.cooks,
         kind: :wing,
         weight: :light,
         chapter: 2,
@@ -201,6 +220,7 @@ fn firefly() -> Carnival {
     groups: [
       Group {
         name: "Neon Swarm",
+        look: looks.neon,
         kind: :wing,
         weight: :light,
         chapter: 3,
@@ -208,6 +228,7 @@ fn firefly() -> Carnival {
       },
       Group {
         name: "Shining City",
+        look: looks.city,
         kind: :float,
         weight: :heavy,
         chapter: 4,
@@ -216,6 +237,7 @@ fn firefly() -> Carnival {
       flag_couple(),
       Group {
         name: "Shadow Troupe",
+        look: looks.shadows,
         kind: :performers,
         weight: :medium,
         chapter: 1,
@@ -224,12 +246,14 @@ fn firefly() -> Carnival {
       },
       Group {
         name: "Old Guard",
+        look: looks.old_guard,
         kind: :wing,
         weight: :heavy,
         about: "The founders, in white suits and medals. They will not be rushed.",
       },
       Group {
         name: "First Firefly",
+        look: looks.firefly,
         kind: :float,
         weight: :light,
         chapter: 2,
@@ -237,6 +261,7 @@ fn firefly() -> Carnival {
       },
       Group {
         name: "Spark Dancers",
+        look: looks.sparks,
         kind: :performers,
         weight: :light,
         chapter: 3,
@@ -246,6 +271,7 @@ fn firefly() -> Carnival {
       drummers(),
       Group {
         name: "Candle Bearers",
+        look: looks.candles,
         kind: :wing,
         weight: :medium,
         chapter: 2,
@@ -253,6 +279,7 @@ fn firefly() -> Carnival {
       },
       Group {
         name: "Rising Sun",
+        look: looks.sun,
         kind: :float,
         weight: :medium,
         chapter: 4,
@@ -274,6 +301,7 @@ fn firefly() -> Carnival {
 fn flag_couple() -> Group {
   Group {
     name: "Flag Couple",
+    look: looks.flag_couple,
     kind: :performers,
     weight: :light,
     pause: 30,
@@ -284,6 +312,7 @@ fn flag_couple() -> Group {
 fn drummers() -> Group {
   Group {
     name: "Drummers",
+    look: looks.drummers,
     kind: :drummers,
     weight: :medium,
     about: "The school's heartbeat. Dancers who can hear them never tire.",

@@ -2,6 +2,7 @@
 //
 // Distances are whole centimeters and times are whole seconds, so that a parade comes out exactly
 // the same on every machine.
+import ./looks { Look }
 
 pub const name = "Unidos do Vaga-Lume"
 pub const meter = 100
@@ -34,6 +35,7 @@ pub data Group {
   // How long it performs for each judge.
   pause: Pause = 0,
   about: Text = "",
+  look: Look = Look {},
 } where (pause > 0) == (kind is :performers), "performers stop, and nobody else does"
 
 pub data Judge {

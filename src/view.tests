@@ -1,4 +1,5 @@
 // A Session runs the view with no terminal.
+import ./carnivals
 
 const up = "\x1b[A"
 const down = "\x1b[B"
@@ -77,4 +78,13 @@ test "a window that's too small says so, and q still quits" {
   expect player.screen().contains("needs 80 columns and 24 rows")
   _ = player.press("q")
   expect player.session.has_quit()
+}
+
+test "the group at the cursor is pictured, even in a column that's wider than the screen" {
+  var player = Player.new()
+  _ = player.press("{up}{enter}")
+  for group in carnivals.all[3].groups {
+    expect player.screen().lines()[21].contains(group.look.tag)
+    _ = player.press(down)
+  }
 }

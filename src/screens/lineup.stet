@@ -2,6 +2,7 @@
 import extra/term_ui as ui
 import extra/tui { Frame, Style }
 import ./chrome { bad, bold, faint, good, plain, warning }
+import ./scene
 import /src/judging { clock }
 import /src/parade { Column }
 import /src/play { Play }
@@ -15,6 +16,10 @@ pub fn show(edit play: Play) {
   handle_keys(edit play)
   chrome.title_bar(play.season.carnival.theme, "Line up")
   ui.canvas((edit frame) => draw(edit frame, play))
+  ui.canvas(height: :fixed(scene.street_rows), (edit frame) => {
+    scene.draw_waiting(edit frame, play.shown_lineup(), play.cursor)
+  })
+
   if play.carried_from is none {
     chrome.key_bar([("↑↓", "choose"), ("Space", "pick up"), ("u", "undo"), ("m", "menu")])
   } else {
@@ -63,6 +68,7 @@ fn draw_name(edit frame: Frame, row: Int, play: Play, group: Group, place: Size)
   marker = if is_carried { "↕" } else if is_selected { "▸" } else { " " }
   style = Style { ..if is_carried { warning } else { plain }, reverse: is_selected }
   frame.put(1, row, marker, bold)
+  frame.put(3, row, "██", Style { color: :numbered(group.look.color) })
   frame.put(5, row, " {group.name}".pad_end(17), style)
 }
 

@@ -2,6 +2,7 @@
 import extra/term_ui as ui
 import extra/tui { Frame, Style }
 import ./chrome { faint, plain }
+import ./scene
 import /src/app { App }
 import /src/school
 
@@ -16,6 +17,10 @@ pub fn show(edit app: App) {
 
   chrome.title_bar("Down the Avenue", school.name)
   ui.canvas((edit frame) => draw(edit frame, app))
+  ui.canvas(height: :fixed(scene.street_rows), (edit frame) => {
+    scene.draw_waiting(edit frame, app.plays[app.selected].season.lineup, none)
+  })
+
   chrome.key_bar([("↑↓", "choose"), ("Enter", "play"), ("q", "quit")])
 }
 
