@@ -64,14 +64,28 @@ pub fn Season.go_out(edit self) {
   @earlier_lineups.clear()
 }
 
+// Begins another year from the same lineup, with all of its rehearsals to come.
+pub fn Season.start_again(edit self) {
+  require @is_over()
+
+  @outings.clear()
+}
+
+pub fn outing_name(index: Int) -> Text {
+  if index < rehearsals { "Rehearsal {index + 1} of {rehearsals}" } else { "Carnival night" }
+}
+
 pub data Standing { school: Text, score: Int, is_ours: Bool = false }
 
+// The best of them comes first.
 const rivals: List<Standing> = [
   Standing { school: "Império da Ladeira", score: 95 },
   Standing { school: "Mocidade do Cais Velho", score: 90 },
   Standing { school: "Acadêmicos do Guarda-Chuva", score: 80 },
   Standing { school: "Estrela do Fim da Linha", score: 65 },
 ]
+
+pub fn score_to_win() -> Int { rivals[0].score }
 
 // The league table for our score on carnival night, best first. We win a tie.
 pub fn standings(score: Int) -> List<Standing> {

@@ -69,3 +69,11 @@ test "we're placed by our score, and win a tie" {
     [100, 95, 94, 80, 64, -20].map(score => standings(score).find_where(it => it.is_ours) else 9)
   expect places == [0, 0, 1, 2, 4, 4]
 }
+
+test "a new year keeps the lineup, and changes are free again" {
+  var season = season_of(["A", "B"])
+  season.move(0, 1)
+  for _ in 0..4 { season.go_out() }
+  season.start_again()
+  expect season.order() == "BA" and season.changes_left() is none and not season.is_over()
+}

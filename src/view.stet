@@ -3,6 +3,7 @@ import extra/term_ui as ui
 import ./app { App }
 import ./screens/lineup
 import ./screens/menu
+import ./screens/scorecard
 
 const min_columns = 80
 const min_rows = 24
@@ -25,5 +26,10 @@ pub fn show(edit app: App) {
 fn show_screen(edit app: App) {
   if app.is_in_menu { return menu.show(edit app) }
   if ui.is_pressed(:char('m')) { app.is_in_menu = true }
-  lineup.show(edit app.plays[app.selected])
+
+  edit play = app.plays[app.selected]
+  match play.screen {
+    :lineup => lineup.show(edit play)
+    :scorecard => scorecard.show(edit play)
+  }
 }

@@ -88,3 +88,67 @@ test "the group at the cursor is pictured, even in a column that's wider than th
     _ = player.press(down)
   }
 }
+
+// Holds the next rehearsal or carnival night, and returns its scorecard.
+fn Player.go_out(edit self) -> Text { @press(enter) }
+
+// From the first carnival's starting order, these keys make its perfect one.
+const solve_river = " jjjjj kkk j "
+
+test "the scorecard gives the reason for every point that was lost" {
+  var player = Player.new()
+  _ = player.press(enter)
+  screen = player.go_out()
+  expect screen.contains("Rehearsal 1 of 3") and screen.contains("63 points")
+  expect screen.contains("-8  The story runs backward: Coral Queens, then Raindrops")
+  expect screen.contains("-2  Dona Célia saw 13 m between Paddle Steamer and Whirlpool")
+  expect screen.contains("-3  Seu Otávio saw 13 m between Paddle Steamer and Whirlpool")
+  expect screen.contains("-2  Dona Célia saw Coral Queens go by with no energy")
+  expect screen.contains("-2  Seu Otávio saw Coral Queens go by with no energy")
+  expect screen.contains("-20  The parade ran 3:15 over its time")
+}
+
+test "a fourth change is refused, until one is taken back" {
+  var player = Player.new()
+  _ = player.press(enter)
+  _ = player.go_out()
+  expect player.press(enter).contains("3 changes left")
+  expect player.press(" j  j  j ").contains("No changes left")
+
+  order = player.order()
+  expect not player.press(" j").contains("↕")
+  _ = player.press(" ")
+  expect player.order() == order
+  expect player.press("u").contains("1 change left")
+}
+
+test "carnival night ranks the school, and then another year begins" {
+  var player = Player.new()
+  _ = player.press(enter + solve_river)
+  for _ in 0..3 {
+    expect player.go_out().contains("100 points")
+    _ = player.press(enter)
+  }
+
+  screen = player.go_out()
+  expect screen.contains("Champions!") and screen.contains("1. Unidos do Vaga-Lume")
+  expect player.press(enter).contains("Move as many groups as you like")
+  expect line_with(player.press("m"), "The River").contains("best 100 ★")
+}
+
+test "a scorecard that's longer than the screen scrolls, and cuts off no reason" {
+  var player = Player.new()
+  _ = player.press("{up}{enter}{up}{up}{up} jjj ")
+  for _ in 0..3 {
+    _ = player.go_out()
+    _ = player.press(enter)
+  }
+
+  _ = player.go_out()
+  marks = copy player.app.plays[3].latest().card.marks
+  expect marks.size > 15
+  for mark in marks {
+    expect player.screen().contains(mark.reason())
+    _ = player.press(down)
+  }
+}

@@ -1,6 +1,7 @@
 // The styles, bars and keys that every screen shares.
 import extra/term_ui as ui
 import extra/tui { Frame, Run, Style }
+import /src/judging { Mark, clock }
 
 pub const plain = Style {}
 pub const bold = Style { bold: true }
@@ -39,4 +40,11 @@ pub fn vertical_step() -> Int? {
   if ui.is_pressed(:up) or ui.is_pressed(:char('k')) { return -1 }
   if ui.is_pressed(:down) or ui.is_pressed(:char('j')) { return 1 }
   none
+}
+
+// One line of a scorecard. It's the same during the parade and after it.
+pub fn put_mark(edit frame: Frame, row: Int, mark: Mark, is_selected: Bool) {
+  frame.put(1, row, clock(mark.second).pad_start(5), faint)
+  frame.put(7, row, "-{mark.points}".pad_start(3), bad)
+  frame.put(11, row, " {mark.reason()} ", Style { reverse: is_selected })
 }

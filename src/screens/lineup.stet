@@ -7,6 +7,7 @@ import /src/judging { clock }
 import /src/parade { Column }
 import /src/play { Play }
 import /src/school { Group, meter }
+import /src/season { Season }
 
 const story_column = 23
 const kind_column = 36
@@ -14,14 +15,21 @@ const drums_column = 55
 
 pub fn show(edit play: Play) {
   handle_keys(edit play)
-  chrome.title_bar(play.season.carnival.theme, "Line up")
+  chrome.title_bar(
+    play.season.carnival.theme,
+    "Next: {season.outing_name(play.season.outings.size)}",
+  )
   ui.canvas((edit frame) => draw(edit frame, play))
   ui.canvas(height: :fixed(scene.street_rows), (edit frame) => {
     scene.draw_waiting(edit frame, play.shown_lineup(), play.cursor)
   })
 
   if play.carried_from is none {
-    chrome.key_bar([("↑↓", "choose"), ("Space", "pick up"), ("u", "undo"), ("m", "menu")])
+    is_rehearsal = play.season.outings.size < season.rehearsals
+    var keys: List<(Str, Str)> = [("Space", "pick up"), ("u", "undo")]
+    keys.push(("Enter", if is_rehearsal { "rehearse" } else { "parade!" }))
+    if not play.season.outings.is_empty() { keys.push(("s", "scorecard")) }
+    chrome.key_bar(keys + [("m", "menu"), ("q", "quit")])
   } else {
     chrome.key_bar([("↑↓", "carry"), ("Space", "put down"), ("Esc", "put back")])
   }
@@ -32,6 +40,8 @@ fn handle_keys(edit play: Play) {
   if play.carried_from is none {
     if ui.is_pressed(:char(' ')) { play.pick_up() }
     if ui.is_pressed(:char('u')) { play.season.undo() }
+    if ui.is_pressed(:char('s')) { play.review() }
+    if ui.is_pressed(:enter) { play.go_out() }
   } else {
     if ui.is_pressed(:char(' ')) or ui.is_pressed(:enter) { play.put_down() }
     if ui.is_pressed(:escape) { play.put_back() }
@@ -40,8 +50,9 @@ fn handle_keys(edit play: Play) {
 
 fn draw(edit frame: Frame, play: Play) {
   carnival = play.season.carnival
-  frame.put(1, 0, "Move as many groups as you like.", good)
-  chrome.put_right(edit frame, 0, "Time limit {clock(carnival.avenue.time_limit)}", plain)
+  draw_changes_left(edit frame, play.season)
+  target = "Finish in {clock(carnival.avenue.time_limit)}, score {season.score_to_win()} to win"
+  chrome.put_right(edit frame, 0, target, plain)
 
   frame.put(1, 1, "First to last", faint)
   frame.put(story_column, 1, "Story", faint)
@@ -60,6 +71,14 @@ fn draw(edit frame: Frame, play: Play) {
 
   frame.put(1, frame.rows - 2, lineup[play.cursor].about, Style { italic: true })
   frame.put(1, frame.rows - 1, carnival.advice, faint)
+}
+
+fn draw_changes_left(edit frame: Frame, current: Season) {
+  match current.changes_left() {
+    none => frame.put(1, 0, "Move as many groups as you like.", good)
+    some(0) => frame.put(1, 0, "No changes left. Press u to take one back.", warning)
+    some(left) => frame.put(1, 0, "{left.with_noun("change", "changes")} left.", good)
+  }
 }
 
 fn draw_name(edit frame: Frame, row: Int, play: Play, group: Group, place: Size) {

@@ -1,10 +1,11 @@
 // The first screen, where the player picks a carnival.
 import extra/term_ui as ui
 import extra/tui { Frame, Style }
-import ./chrome { faint, plain }
+import ./chrome { faint, good, plain }
 import ./scene
 import /src/app { App }
 import /src/school
+import /src/season
 
 const logo: List<Text> = [
   "█▀▄ █▀█ █ █ █ █▄ █   ▀█▀ █ █ █▀▀   ▄▀█ █ █ █▀▀ █▄ █ █ █ █▀▀",
@@ -37,5 +38,9 @@ fn draw(edit frame: Frame, app: App) {
     row = 7 + index
     frame.put(left - 2, row, "{marker} {carnival.theme} ", Style { reverse: is_selected })
     frame.put(left + 38, row, "{carnival.groups.size} groups".pad_start(9), faint)
+    if play.best_score is some(score) {
+      (star, style) = if score >= season.score_to_win() { (" ★", good) } else { ("", plain) }
+      frame.put(left + 50, row, "best {score}{star}", style)
+    }
   }
 }
