@@ -1,8 +1,9 @@
 // What the player is doing in one carnival, and what they can do next.
+import ./playback { Playback }
 import ./school { Carnival, Group }
 import ./season { Outing, Season }
 
-pub type Screen = lineup | scorecard
+pub type Screen = lineup | watching | scorecard
 
 pub data Play {
   season: Season,
@@ -10,6 +11,7 @@ pub data Play {
   cursor: Size = 0,
   // Where the group at the cursor was picked up. The season only hears of it once it's put down.
   carried_from: Size? = none,
+  playback: Playback = Playback {},
   selected_mark: Size = 0,
   // Only carnival nights count.
   best_score: Int? = none,
@@ -45,15 +47,34 @@ pub fn Play.latest_name(self) -> Text { season.outing_name(@season.outings.size 
 pub fn Play.go_out(edit self) {
   @season.go_out()
   @selected_mark = 0
+  @watch_from_start()
+}
+
+pub fn Play.watch_from_start(edit self) {
+  @playback = Playback { is_fast: @playback.is_fast }
+  @screen = :watching
+}
+
+// Stops the parade at the moment when the selected mark was given.
+pub fn Play.watch_mark(edit self) {
+  mark = @latest().card.marks.get(@selected_mark) else return
+  @playback = Playback { second: mark.second, is_paused: true, focus: mark.place }
+  @screen = :watching
+}
+
+pub fn Play.tick(edit self) {
+  duration = @latest().parade.duration()
+  if @playback.second == duration { @review() } else { @playback.advance(duration) }
+}
+
+// Opens the latest scorecard. The menu doesn't give away a score before this has shown it.
+pub fn Play.review(edit self) {
+  if @season.outings.is_empty() { return }
   @screen = :scorecard
   if @season.is_over() {
     score = @latest().card.score()
     @best_score = max(score, @best_score else score)
   }
-}
-
-pub fn Play.review(edit self) {
-  if not @season.outings.is_empty() { @screen = :scorecard }
 }
 
 pub fn Play.select_mark_by(edit self, step: Int) {

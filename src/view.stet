@@ -4,6 +4,7 @@ import ./app { App }
 import ./screens/lineup
 import ./screens/menu
 import ./screens/scorecard
+import ./screens/watching
 
 const min_columns = 80
 const min_rows = 24
@@ -30,6 +31,7 @@ fn show_screen(edit app: App) {
   edit play = app.plays[app.selected]
   match play.screen {
     :lineup => lineup.show(edit play)
+    :watching => watching.show(edit play)
     :scorecard => scorecard.show(edit play)
   }
 }

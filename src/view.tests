@@ -3,6 +3,8 @@ import ./carnivals
 
 const up = "\x1b[A"
 const down = "\x1b[B"
+const right = "\x1b[C"
+const left = "\x1b[D"
 const enter = "\r"
 const escape = "\x1b"
 
@@ -89,8 +91,8 @@ test "the group at the cursor is pictured, even in a column that's wider than th
   }
 }
 
-// Holds the next rehearsal or carnival night, and returns its scorecard.
-fn Player.go_out(edit self) -> Text { @press(enter) }
+// Holds the next rehearsal or carnival night, skips to its end, and returns its scorecard.
+fn Player.go_out(edit self) -> Text { @press(enter + enter) }
 
 // From the first carnival's starting order, these keys make its perfect one.
 const solve_river = " jjjjj kkk j "
@@ -150,5 +152,63 @@ test "a scorecard that's longer than the screen scrolls, and cuts off no reason"
   for mark in marks {
     expect player.screen().contains(mark.reason())
     _ = player.press(down)
+  }
+}
+
+// Lets this many of the animation's frames go by.
+fn Player.wait(edit self, frames: Int) -> Text {
+  for _ in 0..frames {
+    @session.advance(watching.frame_time)
+    _ = @screen()
+  }
+
+  @screen()
+}
+
+test "the parade plays by itself, can be paused, wound and sped up, and ends at its scorecard" {
+  var player = Player.new()
+  expect player.press(enter + enter).contains("0:00 of 11:00")
+  expect player.wait(20).contains("0:20 of 11:00")
+  _ = player.press(" ")
+  expect player.wait(20).contains("0:20 of 11:00")
+  expect player.press(right).contains("0:30 of 11:00")
+  expect player.press(left.repeat(4)).contains("0:00 of 11:00")
+  _ = player.press(" f")
+  expect player.wait(20).contains("1:20 of 11:00")
+  expect player.wait(200).contains("63 points")
+}
+
+test "a mark appears when it's given, and not before" {
+  var player = Player.new()
+  expect player.press(enter + enter).contains("Score 100")
+  expect not player.screen().contains("runs backward")
+  screen = player.press(right.repeat(6))
+  expect screen.contains("Score 92") and screen.contains("runs backward")
+}
+
+test "a mark on the scorecard leads to its moment, and back" {
+  var player = Player.new()
+  _ = player.press(enter)
+  _ = player.go_out()
+  card = player.press("jj")
+  screen = player.press(" ")
+  expect screen.contains("paused") and screen.contains("Whirlpool: performing")
+  expect screen.contains("Dona Célia saw 13 m between Paddle Steamer and Whirlpool")
+  expect player.press(enter) == card
+}
+
+// Each choice is a key that the screen is listening for, or else a moment's wait.
+test "no keys crash the game, lose a group or get an extra parade" (choices: List<u8>) {
+  var player = Player.new()
+  _ = player.screen()
+  for choice in choices.first_items(60) {
+    events = player.session.active_events().filter(event => event is not :key(:char('q'), _))
+    if events.get(choice % (events.size + 1)) is some(event) { player.session.send_event(event) }
+    _ = player.wait(1)
+    for play in player.app.plays {
+      names = play.shown_lineup().map(group => group.name)
+      expect names.sorted() == play.season.carnival.groups.map(group => group.name).sorted()
+      expect play.season.outings.size <= 4
+    }
   }
 }

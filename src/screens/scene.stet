@@ -2,7 +2,8 @@
 import extra/tui { Frame, Style }
 import ./chrome
 import ./sprites { cell }
-import /src/parade { Column, Marcher }
+import /src/judging
+import /src/parade { Column, Marcher, Parade }
 import /src/school { Group }
 
 // The street has five rows of pictures, one of tags and one for what's said about the groups.
@@ -12,6 +13,10 @@ const note_row = 6
 
 const night: u8 = 233
 const gold: u8 = 220
+const green: u8 = 77
+const red: u8 = 203
+
+const seconds_in_a_beat = 6
 
 fn lit(color: u8) -> Style {
   Style { color: :numbered(color), background: :numbered(night) }
@@ -47,6 +52,38 @@ pub fn draw_waiting(edit frame: Frame, lineup: [Group], focus: Size?) {
   }
 
   chrome.put_right(edit frame, note_row, "front →", lit(250))
+}
+
+// The street at one second of a parade.
+pub fn draw_parade(edit frame: Frame, shown: Parade, second: Size, focus: Size?) {
+  column = shown.seconds[second]
+  camera = aim(frame.columns, column, 1000 * second / shown.duration(), focus)
+  darken(edit frame)
+  is_upbeat = second / seconds_in_a_beat % 2 == 0
+  for place, group in shown.lineup {
+    marcher = column.marchers[place]
+    draw_group(edit frame, 0, camera, group, marcher, is_upbeat, focus == place)
+    if group.kind.is_dancing { draw_energy(edit frame, note_row, camera, marcher) }
+  }
+}
+
+fn draw_energy(edit frame: Frame, row: Int, camera: Camera, marcher: Marcher) {
+  width = marcher.length / cell
+  filled = (marcher.energy * width).ceil_div(parade.full_energy)
+  color = if marcher.energy < judging.lively_energy {
+    red
+  } else if marcher.energy < parade.full_energy * 3 / 4 {
+    gold
+  } else {
+    green
+  }
+
+  frame.put(
+    camera.column_of(marcher.back()),
+    row,
+    "━".repeat(filled) + "·".repeat(width - filled),
+    lit(color),
+  )
 }
 
 fn darken(edit frame: Frame) {

@@ -8,6 +8,8 @@ import /src/season
 
 pub fn show(edit play: Play) {
   if chrome.vertical_step() is some(step) { play.select_mark_by(step) }
+  if ui.is_pressed(:char(' ')) { play.watch_mark() }
+  if ui.is_pressed(:char('r')) { play.watch_from_start() }
   if ui.is_pressed(:enter) { play.back_to_lineup() }
   if play.screen is not :scorecard { return }
 
@@ -22,7 +24,8 @@ pub fn show(edit play: Play) {
 
   ui.canvas((edit frame) => draw_marks(edit frame, play.latest().card.marks, play.selected_mark))
   chrome.key_bar([
-    ("↑↓", "choose"),
+    ("Space", "see the moment"),
+    ("r", "replay"),
     ("Enter", if play.season.is_over() { "try again" } else { "make changes" }),
     ("m", "menu"),
     ("q", "quit"),

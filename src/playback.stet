@@ -1,0 +1,35 @@
+// Which moment of a parade is on the screen. The parade has already happened, so nothing here can
+// change it or its score.
+
+const fast_speed = 4
+
+pub data Playback {
+  second: Size = 0,
+  is_paused: Bool = false,
+  is_fast: Bool = false,
+  // The place of the group that the camera keeps in view.
+  focus: Size? = none,
+}
+
+pub fn Playback.advance(edit self, duration: Int) {
+  @seek_by(if @is_fast { fast_speed } else { 1 }, duration)
+}
+
+// Stops at either end of the parade.
+pub fn Playback.seek_by(edit self, seconds: Int, duration: Int) {
+  @second = (@second + seconds).clamp(0, duration)
+}
+
+// Moves the focus along the column. Past either end, it's on no group.
+pub fn Playback.follow_by(edit self, step: Int, groups: Size) {
+  place = ((@focus else groups) + step).floor_mod(groups + 1)
+  @focus = if place < groups { place } else { none }
+}
+
+test "the focus goes through every group, and then to none" {
+  var playback = Playback {}
+  for expected in [some(0), some(1), none, some(0)] {
+    playback.follow_by(1, 2)
+    expect playback.focus == expected
+  }
+}

@@ -1,0 +1,100 @@
+// The screen where the player watches a parade, and the marks come in.
+import extra/term_ui as ui
+import extra/tui { Frame }
+import ./chrome { bad, bold, faint, plain }
+import ./scene
+import /src/judging { Scorecard, clock }
+import /src/parade { Activity, Parade }
+import /src/play { Play }
+import /src/playback { Playback }
+import /src/school { meter }
+
+pub const frame_time = 50ms
+const wind_seconds = 10
+
+pub fn show(edit play: Play) {
+  handle_events(edit play)
+  shown = play.latest().parade
+  playback = play.playback
+  so_far = Scorecard {
+    marks: play.latest().card.marks.filter(mark => mark.second <= playback.second),
+  }
+
+  chrome.title_bar(play.season.carnival.theme, play.latest_name())
+  ui.canvas(
+    height: :fixed(1),
+    (edit frame) => draw_clock(edit frame, shown, playback, so_far.score()),
+  )
+  ui.canvas(height: :fixed(scene.street_rows), (edit frame) => {
+    scene.draw_parade(edit frame, shown, playback.second, playback.focus)
+  })
+
+  ui.canvas((edit frame) => {
+    draw_focus(edit frame, shown, playback)
+    for row, mark in so_far.marks.last_items(frame.rows - 2) {
+      chrome.put_mark(
+        edit frame,
+        2 + row,
+        mark,
+        playback.is_paused and mark.second == playback.second,
+      )
+    }
+  })
+
+  chrome.key_bar([
+    ("Space", if playback.is_paused { "play" } else { "pause" }),
+    ("←→", "wind"),
+    ("f", if playback.is_fast { "slower" } else { "faster" }),
+    ("Enter", "scorecard"),
+    ("m", "menu"),
+    ("q", "quit"),
+  ])
+}
+
+fn handle_events(edit play: Play) {
+  duration = play.latest().parade.duration()
+  if chrome.vertical_step() is some(step) { play.playback.follow_by(step, play.season.lineup.size) }
+  if ui.is_pressed(:left) or ui.is_pressed(:char('h')) {
+    play.playback.seek_by(-wind_seconds, duration)
+  }
+
+  if ui.is_pressed(:right) or ui.is_pressed(:char('l')) {
+    play.playback.seek_by(wind_seconds, duration)
+  }
+
+  if ui.is_pressed(:char(' ')) { play.playback.is_paused = not play.playback.is_paused }
+  if ui.is_pressed(:char('f')) { play.playback.is_fast = not play.playback.is_fast }
+  if ui.is_pressed(:enter) or ui.is_pressed(:escape) { play.review() }
+  if not play.playback.is_paused and ui.every("frame", frame_time) { play.tick() }
+}
+
+fn draw_clock(edit frame: Frame, shown: Parade, playback: Playback, score: Int) {
+  limit = shown.avenue.time_limit
+  style = if playback.second > limit { bad } else { plain }
+  frame.put(1, 0, "{clock(playback.second).pad_start(5)} of {clock(limit)}", style)
+  if playback.is_paused { frame.put(17, 0, "paused", chrome.warning) }
+  chrome.put_right(edit frame, 0, "Score {score}", bold)
+}
+
+table doing(activity: Activity) -> Str {
+  :marching     => "keeping step"
+  :hurrying     => "hurrying"
+  :holding_back => "holding back"
+  :held_up      => "held up"
+  :performing   => "performing"
+}
+
+fn draw_focus(edit frame: Frame, shown: Parade, playback: Playback) {
+  place = playback.focus else return frame.put(1, 0, "Press ↑ or ↓ to follow a group.", faint)
+  group = shown.lineup[place]
+  column = shown.seconds[playback.second]
+  marcher = column.marchers[place]
+
+  var line = "{group.name}: {doing(marcher.activity)}"
+  if place > 0 { line.add(", {column.gap_before(place) / meter} m gap ahead") }
+  if group.kind.is_dancing and column.distance_to_drums(shown.lineup, place) is some(distance) {
+    line.add(", energy {100 * marcher.energy / parade.full_energy}%, drums {distance / meter} m")
+  }
+
+  frame.put(1, 0, line, bold)
+}
