@@ -77,6 +77,10 @@ fn gap_mark(parade: Parade, judge: Judge, place: Size) -> Mark? {
   }
 }
 
+pub fn sees_fault(column: Column, judge: Judge, place: Size) -> Bool {
+  meters_seen(column, judge, place) > judge.tolerance
+}
+
 // The width of the gap before `place` in whole meters, or 0 if no part of it is in sight.
 pub fn meters_seen(column: Column, judge: Judge, place: Size) -> Int {
   is_in_sight = column.marchers[place].front <= judge.position + sight

@@ -194,6 +194,7 @@ test "a mark on the scorecard leads to its moment, and back" {
   screen = player.press(" ")
   expect screen.contains("paused") and screen.contains("Whirlpool: performing")
   expect screen.contains("Dona Célia saw 13 m between Paddle Steamer and Whirlpool")
+  expect screen.contains("A gap!") and screen.contains("13m")
   expect player.press(enter) == card
 }
 
@@ -210,5 +211,36 @@ test "no keys crash the game, lose a group or get an extra parade" (choices: Lis
       expect names.sorted() == play.season.carnival.groups.map(group => group.name).sorted()
       expect play.season.outings.size <= 4
     }
+  }
+}
+
+test "each carnival's parade can be drawn from start to finish, on a small screen or a large one" {
+  var player = Player.new(each((80, 24), (213, 57)))
+  _ = player.press(down.repeat(each(0..carnivals.all.size)) + enter + enter + " ")
+  duration = player.app.plays[player.app.selected].latest().parade.duration()
+  expect player.screen().contains("start")
+  for _ in 0..=duration by 30 {
+    expect player.press(right.repeat(3) + down).contains("Score")
+  }
+
+  // A camera that's following the leader can't see the finish line.
+  while player.app.plays[player.app.selected].playback.focus is not none { _ = player.press(down) }
+  expect player.screen().contains("finish")
+}
+
+test "the moment of a gap shows both of its groups, and the judge objecting" {
+  var player = Player.new()
+  _ = player.press(down.repeat(each(0..carnivals.all.size)) + enter)
+  _ = player.go_out()
+  outing = copy player.app.plays[player.app.selected].latest()
+  for mark in outing.card.marks {
+    screen = player.press(" ")
+    if mark.fault is :gap(_) {
+      tags = screen.lines()[10]
+      expect tags.contains(outing.parade.lineup[mark.place - 1].look.tag)
+      expect tags.contains(outing.parade.lineup[mark.place].look.tag) and screen.contains("A gap!")
+    }
+
+    _ = player.press(enter + down)
   }
 }

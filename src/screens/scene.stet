@@ -1,17 +1,25 @@
 // The avenue seen from the side, at night. The parade goes from left to right.
+import random
 import extra/tui { Frame, Style }
-import ./chrome
 import ./sprites { cell }
 import /src/judging
 import /src/parade { Column, Marcher, Parade }
-import /src/school { Group }
+import /src/school { Avenue, Group, Judge, meter }
 
 // The street has five rows of pictures, one of tags and one for what's said about the groups.
 pub const street_rows = 7
 const tag_row = 5
 const note_row = 6
 
+// Above the street are two rows of seats and a rail, and below it is the curb.
+const rail_row = 2
+const stand_rows = 3
+pub const parade_rows = stand_rows + street_rows + 1
+pub const map_rows = 2
+
 const night: u8 = 233
+const gray: u8 = 239
+const silver: u8 = 250
 const gold: u8 = 220
 const green: u8 = 77
 const red: u8 = 203
@@ -28,14 +36,16 @@ data Camera { left: Int }
 fn Camera.column_of(self, position: Int) -> Int { (position - @left).floor_div(cell) }
 
 // Centers the parade if it fits. If not, this pans from its head to its tail as `progress` goes
-// from 0 to 1000, which is the order in which they meet the judges. Either way `focus` is in view.
+// from 0 to 1000, which is the order in which they meet the judges. Either way `focus` is in view,
+// and if there's room, so is the group ahead of it.
 fn aim(columns: Int, column: Column, progress: Int, focus: Size?) -> Camera {
   width = (columns - 2) * cell
   head = column.marchers[0].front
   overflow = head - column.marchers[column.marchers.size - 1].back() - width
   var left = head - width - if overflow <= 0 { overflow / 2 } else { overflow * progress / 1000 }
   if focus is some(place) {
-    left = max(min(left, column.marchers[place].back()), column.marchers[place].front - width)
+    ahead = column.marchers[max(place - 1, 0)]
+    left = min(max(left, ahead.front - width), column.marchers[place].back())
   }
 
   Camera { left: left - cell }
@@ -51,19 +61,109 @@ pub fn draw_waiting(edit frame: Frame, lineup: [Group], focus: Size?) {
     if group.kind is :drummers { draw_earshot(edit frame, camera, column.marchers[place]) }
   }
 
-  chrome.put_right(edit frame, note_row, "front →", lit(250))
+  frame.put(camera.column_of(0), tag_row, "→", lit(silver))
 }
 
-// The street at one second of a parade.
+// One second of a parade: the stands, the street and the curb.
 pub fn draw_parade(edit frame: Frame, shown: Parade, second: Size, focus: Size?) {
   column = shown.seconds[second]
   camera = aim(frame.columns, column, 1000 * second / shown.duration(), focus)
-  darken(edit frame)
   is_upbeat = second / seconds_in_a_beat % 2 == 0
+  darken(edit frame)
+  draw_crowd(edit frame, camera, is_upbeat)
+  draw_road(edit frame, camera, shown.avenue)
+  for judge in shown.avenue.judges { draw_judge(edit frame, camera, judge, column) }
+
   for place, group in shown.lineup {
     marcher = column.marchers[place]
-    draw_group(edit frame, 0, camera, group, marcher, is_upbeat, focus == place)
-    if group.kind.is_dancing { draw_energy(edit frame, note_row, camera, marcher) }
+    draw_group(edit frame, stand_rows, camera, group, marcher, is_upbeat, focus == place)
+    if group.kind.is_dancing {
+      draw_energy(edit frame, stand_rows + note_row, camera, marcher)
+    }
+
+    if place > 0 { draw_gap(edit frame, camera, shown.avenue, column, place) }
+  }
+}
+
+const crowd_colors: List<u8> = [60, 95, 66, 101, 96, 240, 131]
+const crowd_shapes: List<Text> = ["o", "o", "°", "o", " ", "ô", "o", "•", " "]
+
+// Each spectator is seeded by their seat, so the crowd is always the same, and scrolls with the
+// avenue.
+fn draw_crowd(edit frame: Frame, camera: Camera, is_upbeat: Bool) {
+  for at in 0..frame.columns {
+    for row in 0..rail_row {
+      var seat = random.stream(at - camera.column_of(0), row)
+      color = crowd_colors[seat.below(crowd_colors.size)]
+      shape = crowd_shapes[seat.below(crowd_shapes.size)]
+      is_cheering = seat.below(8) == 0
+      frame.put(at, row, if is_cheering and is_upbeat { "Y" } else { shape }, lit(color))
+    }
+  }
+
+  frame.put(0, rail_row, "─".repeat(frame.columns), lit(gray))
+}
+
+fn draw_road(edit frame: Frame, camera: Camera, avenue: Avenue) {
+  curb_row = stand_rows + street_rows
+  frame.put(0, curb_row, "─".repeat(frame.columns), lit(gray))
+  frame.put(camera.column_of(0) - 7, curb_row, " start ┴", lit(silver))
+  for position in 40 * meter..avenue.length by 40 * meter {
+    frame.put(camera.column_of(position), curb_row, "┴ {position / meter} m ", lit(silver))
+  }
+
+  frame.put(camera.column_of(avenue.length), curb_row, "┴ finish ", lit(silver))
+  for row in stand_rows..curb_row {
+    frame.put(camera.column_of(0), row, "┊", lit(gray))
+    frame.put(camera.column_of(avenue.length), row, "▚", lit(silver))
+  }
+}
+
+// A judge's box, above the stretch of rail that they can see. It's red while they see a gap.
+fn draw_judge(edit frame: Frame, camera: Camera, judge: Judge, column: Column) {
+  is_marking = any place in 1..column.marchers.size { judging.sees_fault(column, judge, place) }
+  color = if is_marking { red } else { silver }
+  left = camera.column_of(judge.position - judging.sight)
+  width = 2 * judging.sight / cell
+  remark = if is_marking { "A gap!" } else { "allows {judge.tolerance} m" }
+  frame.put(left, 0, centered(judge.name, width, " "), Style { ..lit(color), reverse: true })
+  frame.put(left, 1, centered(remark, width, " "), Style { ..lit(color), reverse: true })
+  frame.put(left, rail_row, "▀".repeat(width), lit(color))
+}
+
+// Measures a gap once there's room to write in it.
+fn draw_gap(edit frame: Frame, camera: Camera, avenue: Avenue, column: Column, place: Size) {
+  meters = column.gap_before(place) / meter
+  if meters < 8 { return }
+
+  left = camera.column_of(column.marchers[place].front)
+  width = camera.column_of(column.marchers[place - 1].back()) - left
+  color = if avenue.judges.any(judge => judging.sees_fault(column, judge, place)) {
+    red
+  } else {
+    gold
+  }
+
+  frame.put(left, stand_rows + tag_row - 2, centered("{meters}m", width, " "), lit(color))
+  frame.put(left, stand_rows + tag_row - 1, "←{"─".repeat(width - 2)}→", lit(color))
+}
+
+// The whole avenue in two rows: the judges, and below them the column.
+pub fn draw_map(edit frame: Frame, shown: Parade, second: Size) {
+  avenue = shown.avenue
+  marchers = shown.seconds[second].marchers
+  width = frame.columns - 2
+  darken(edit frame)
+  for judge in avenue.judges {
+    frame.put(1 + judge.position * width / avenue.length, 0, "▾ {judge.name}", lit(silver))
+  }
+
+  frame.put(0, 1, "├{"·".repeat(width)}┤", lit(gray))
+  for at in 0..width {
+    position = (2 * at + 1) * avenue.length / (2 * width)
+    place =
+      marchers.find_where(marcher => marcher.back() <= position <= marcher.front) else continue
+    frame.put(1 + at, 1, "■", lit(shown.lineup[place].look.color))
   }
 }
 

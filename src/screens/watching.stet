@@ -25,10 +25,14 @@ pub fn show(edit play: Play) {
     height: :fixed(1),
     (edit frame) => draw_clock(edit frame, shown, playback, so_far.score()),
   )
-  ui.canvas(height: :fixed(scene.street_rows), (edit frame) => {
+  ui.canvas(height: :fixed(scene.parade_rows), (edit frame) => {
     scene.draw_parade(edit frame, shown, playback.second, playback.focus)
   })
 
+  ui.canvas(
+    height: :fixed(scene.map_rows),
+    (edit frame) => scene.draw_map(edit frame, shown, playback.second),
+  )
   ui.canvas((edit frame) => {
     draw_focus(edit frame, shown, playback)
     for row, mark in so_far.marks.last_items(frame.rows - 2) {
