@@ -7,6 +7,7 @@ pub data App {
   plays: List<Play>,
   selected: Size = 0,
   is_in_menu: Bool = true,
+  is_in_help: Bool = false,
 }
 
 pub fn App.new() -> App {

@@ -1,6 +1,7 @@
 // Chooses the screen, and handles the keys that work on all of them.
 import extra/term_ui as ui
 import ./app { App }
+import ./screens/help
 import ./screens/lineup
 import ./screens/menu
 import ./screens/scorecard
@@ -25,6 +26,12 @@ pub fn show(edit app: App) {
 }
 
 fn show_screen(edit app: App) {
+  if ui.is_pressed(:char('?')) { app.is_in_help = not app.is_in_help }
+  if app.is_in_help {
+    if ui.is_pressed(:escape) or ui.is_pressed(:enter) { app.is_in_help = false }
+    return help.show()
+  }
+
   if app.is_in_menu { return menu.show(edit app) }
   if ui.is_pressed(:char('m')) { app.is_in_menu = true }
 

@@ -244,3 +244,21 @@ test "the moment of a gap shows both of its groups, and the judge objecting" {
     _ = player.press(enter + down)
   }
 }
+
+test "the whole of the help fits, and the parade waits for it" {
+  var player = Player.new()
+  _ = player.press(enter + enter)
+  before = player.wait(5)
+  screen = player.press("?")
+  expect screen.contains("95 of 100 points wins carnival night.")
+  expect screen.contains("The same order always gives the same parade.")
+  _ = player.wait(20)
+  expect player.press(escape) == before
+}
+
+test "every screen has room for all of its keys" {
+  var player = Player.new()
+  for keys in ["", enter, enter, " ", enter, enter, "?"] {
+    expect player.press(keys).trim().ends_with("q quit")
+  }
+}

@@ -28,8 +28,8 @@ pub fn show(edit play: Play) {
     is_rehearsal = play.season.outings.size < season.rehearsals
     var keys: List<(Str, Str)> = [("Space", "pick up"), ("u", "undo")]
     keys.push(("Enter", if is_rehearsal { "rehearse" } else { "parade!" }))
-    if not play.season.outings.is_empty() { keys.push(("s", "scorecard")) }
-    chrome.key_bar(keys + [("m", "menu"), ("q", "quit")])
+    if not play.season.outings.is_empty() { keys.push(("s", "marks")) }
+    chrome.key_bar(keys + [("?", "help"), ("m", "menu"), ("q", "quit")])
   } else {
     chrome.key_bar([("↑↓", "carry"), ("Space", "put down"), ("Esc", "put back")])
   }

@@ -22,7 +22,7 @@ pub fn show(edit app: App) {
     scene.draw_waiting(edit frame, app.plays[app.selected].season.lineup, none)
   })
 
-  chrome.key_bar([("↑↓", "choose"), ("Enter", "play"), ("q", "quit")])
+  chrome.key_bar([("↑↓", "choose"), ("Enter", "play"), ("?", "how to play"), ("q", "quit")])
 }
 
 fn draw(edit frame: Frame, app: App) {

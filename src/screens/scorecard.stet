@@ -27,6 +27,7 @@ pub fn show(edit play: Play) {
     ("Space", "see the moment"),
     ("r", "replay"),
     ("Enter", if play.season.is_over() { "try again" } else { "make changes" }),
+    ("?", "help"),
     ("m", "menu"),
     ("q", "quit"),
   ])

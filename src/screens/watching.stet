@@ -50,6 +50,7 @@ pub fn show(edit play: Play) {
     ("←→", "wind"),
     ("f", if playback.is_fast { "slower" } else { "faster" }),
     ("Enter", "scorecard"),
+    ("?", "help"),
     ("m", "menu"),
     ("q", "quit"),
   ])

@@ -1,0 +1,60 @@
+// The rules, on one screen. Its numbers come from the code that applies them.
+import extra/term_ui as ui
+import extra/tui { Style }
+import ./chrome { bold, plain }
+import /src/judging
+import /src/parade
+import /src/school { meter }
+import /src/season
+
+pub fn show() {
+  chrome.title_bar("How to play", school.name)
+  ui.canvas((edit frame) => {
+    var row = 1
+    for (heading, paragraph) in sections() {
+      frame.put(1, row, heading, Style { ..bold, color: :yellow })
+      lines = paragraph.lines()
+      for index, line in lines { frame.put(10, row + index, line, plain) }
+      row += lines.size + 1
+    }
+  })
+
+  chrome.key_bar([("Esc", "back"), ("q", "quit")])
+}
+
+fn sections() -> List<(Text, Text)> {
+  (rehearsals, changes, to_win) = (season.rehearsals, season.changes_allowed, season.score_to_win())
+  the_season = """
+    Arrange the groups freely, and rehearse. You have {rehearsals} rehearsals, with
+    {changes} changes after each. Then {to_win} of {judging.perfect_score} points wins carnival night.
+    """
+  gaps = """
+    Performers stop for each judge, and the groups ahead walk on.
+    Dancers ahead spread out to share the gap. Floats and drummers
+    don't. Behind the stop, heavy groups are slow to catch up.
+    Each judge takes 1 point for each meter over what they allow, up to
+    {judging.most_points_for_a_gap} for one gap.
+    """
+  energy = """
+    Dancers over {parade.earshot / meter} m from the drummers tire and slow down. The farther
+    they are, and the heavier their costume, the faster they tire.
+    Each judge takes {judging.points_for_looking_flat} points for a group with under half its energy.
+    """
+  story = """
+    Tell the chapters in order. Groups in one chapter may swap places.
+    Going back costs {judging.points_for_each_chapter_back} points for each chapter.
+    """
+  time = """
+    The leader sets the pace, and the last group stops the clock.
+    Each {judging.late_seconds_for_each_point} seconds over the limit costs 1 point.
+    """
+  luck = "There's none. The same order always gives the same parade."
+  [
+    ("Season", the_season),
+    ("Gaps", gaps),
+    ("Energy", energy),
+    ("Story", story),
+    ("Time", time),
+    ("Luck", luck),
+  ]
+}
