@@ -262,3 +262,13 @@ test "every screen has room for all of its keys" {
     expect player.press(keys).trim().ends_with("q quit")
   }
 }
+
+test "the lineup shows what each group lost last time, wherever it's moved to" {
+  var player = Player.new()
+  _ = player.press(enter)
+  _ = player.go_out()
+  screen = player.press("{enter} jjjj k")
+  expect line_with(screen, "Coral Queens").trim().ends_with("tired -4")
+  expect line_with(screen, "Whirlpool").trim().ends_with("gap -5")
+  expect not line_with(screen, "Raindrops").contains("-")
+}

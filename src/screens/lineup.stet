@@ -7,11 +7,12 @@ import /src/judging { clock }
 import /src/parade { Column }
 import /src/play { Play }
 import /src/school { Group, meter }
-import /src/season { Season }
+import /src/season { Outing, Season }
 
 const story_column = 23
 const kind_column = 36
 const drums_column = 55
+const record_column = 62
 
 pub fn show(edit play: Play) {
   handle_keys(edit play)
@@ -58,6 +59,8 @@ fn draw(edit frame: Frame, play: Play) {
   frame.put(story_column, 1, "Story", faint)
   frame.put(kind_column, 1, "Costume", faint)
   frame.put(drums_column, 1, "Drums", faint)
+  has_rehearsed = not play.season.outings.is_empty()
+  if has_rehearsed { frame.put(record_column, 1, "Lost last time", faint) }
 
   lineup = play.shown_lineup()
   column = parade.line_up(lineup)
@@ -67,6 +70,9 @@ fn draw(edit frame: Frame, play: Play) {
     draw_chapter(edit frame, row, carnival.chapters, lineup, place)
     frame.put(kind_column, row, costume(group), if group.pause > 0 { bold } else { plain })
     draw_earshot(edit frame, row, column, lineup, place)
+    if has_rehearsed {
+      frame.put(record_column, row, losses(play.latest(), group), bad)
+    }
   }
 
   frame.put(1, frame.rows - 2, lineup[play.cursor].about, Style { italic: true })
@@ -119,4 +125,16 @@ fn draw_earshot(edit frame: Frame, row: Int, column: Column, lineup: [Group], pl
   } else {
     frame.put(drums_column, row, "{distance / meter} m", warning)
   }
+}
+
+// What the judges took for the gap ahead of this group, and for its energy.
+fn losses(outing: Outing, group: Group) -> Text {
+  marks = outing.card.marks.filter(mark => outing.parade.lineup[mark.place].name == group.name)
+  for_gaps = marks.filter(mark => mark.fault is :gap(_)).sum(mark => mark.points)
+  for_energy = marks.filter(mark => mark.fault is :flat(_, _)).sum(mark => mark.points)
+
+  var parts = List<Text>()
+  if for_gaps > 0 { parts.push("gap -{for_gaps}") }
+  if for_energy > 0 { parts.push("tired -{for_energy}") }
+  parts.join(" ")
 }
