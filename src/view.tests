@@ -92,7 +92,7 @@ test "the group at the cursor is pictured, even in a column that's wider than th
 }
 
 // Holds the next rehearsal or carnival night, skips to its end, and returns its scorecard.
-fn Player.go_out(edit self) -> Text { @press(enter + enter) }
+fn Player.go_out(edit self) -> Text { @press("g" + enter) }
 
 // From the first carnival's starting order, these keys make its perfect one.
 const solve_river = " jjjjj kkk j "
@@ -167,7 +167,7 @@ fn Player.wait(edit self, frames: Int) -> Text {
 
 test "the parade plays by itself, can be paused, wound and sped up, and ends at its scorecard" {
   var player = Player.new()
-  expect player.press(enter + enter).contains("0:00 of 11:00")
+  expect player.press(enter + "g").contains("0:00 of 11:00")
   expect player.wait(20).contains("0:20 of 11:00")
   _ = player.press(" ")
   expect player.wait(20).contains("0:20 of 11:00")
@@ -180,7 +180,7 @@ test "the parade plays by itself, can be paused, wound and sped up, and ends at 
 
 test "a mark appears when it's given, and not before" {
   var player = Player.new()
-  expect player.press(enter + enter).contains("Score 100")
+  expect player.press(enter + "g").contains("Score 100")
   expect not player.screen().contains("runs backward")
   screen = player.press(right.repeat(6))
   expect screen.contains("Score 92") and screen.contains("runs backward")
@@ -216,7 +216,7 @@ test "no keys crash the game, lose a group or get an extra parade" (choices: Lis
 
 test "each carnival's parade can be drawn from start to finish, on a small screen or a large one" {
   var player = Player.new(each((80, 24), (213, 57)))
-  _ = player.press(down.repeat(each(0..carnivals.all.size)) + enter + enter + " ")
+  _ = player.press(down.repeat(each(0..carnivals.all.size)) + enter + "g" + " ")
   duration = player.app.plays[player.app.selected].latest().parade.duration()
   expect player.screen().contains("start")
   for _ in 0..=duration by 30 {
@@ -247,7 +247,7 @@ test "the moment of a gap shows both of its groups, and the judge objecting" {
 
 test "the whole of the help fits, and the parade waits for it" {
   var player = Player.new()
-  _ = player.press(enter + enter)
+  _ = player.press(enter + "g")
   before = player.wait(5)
   screen = player.press("?")
   expect screen.contains("95 of 100 points wins carnival night.")
@@ -258,7 +258,7 @@ test "the whole of the help fits, and the parade waits for it" {
 
 test "every screen has room for all of its keys" {
   var player = Player.new()
-  for keys in ["", enter, enter, " ", enter, enter, "?"] {
+  for keys in ["", enter, "g", " ", enter, enter, "?"] {
     expect player.press(keys).trim().ends_with("q quit")
   }
 }
@@ -271,4 +271,10 @@ test "the lineup shows what each group lost last time, wherever it's moved to" {
   expect line_with(screen, "Coral Queens").trim().ends_with("tired -4")
   expect line_with(screen, "Whirlpool").trim().ends_with("gap -5")
   expect not line_with(screen, "Raindrops").contains("-")
+}
+
+test "holding Enter down spends no rehearsal" {
+  var player = Player.new()
+  _ = player.press(enter + "g" + enter.repeat(20))
+  expect player.app.plays[0].season.outings.size == 1
 }

@@ -28,7 +28,7 @@ pub fn show(edit play: Play) {
   if play.carried_from is none {
     is_rehearsal = play.season.outings.size < season.rehearsals
     var keys: List<(Str, Str)> = [("Space", "pick up"), ("u", "undo")]
-    keys.push(("Enter", if is_rehearsal { "rehearse" } else { "parade!" }))
+    keys.push(("g", if is_rehearsal { "rehearse" } else { "parade!" }))
     if not play.season.outings.is_empty() { keys.push(("s", "marks")) }
     chrome.key_bar(keys + [("?", "help"), ("m", "menu"), ("q", "quit")])
   } else {
@@ -39,10 +39,12 @@ pub fn show(edit play: Play) {
 fn handle_keys(edit play: Play) {
   if chrome.vertical_step() is some(step) { play.move_cursor(step) }
   if play.carried_from is none {
-    if ui.is_pressed(:char(' ')) { play.pick_up() }
+    if ui.is_pressed(:char(' ')) or ui.is_pressed(:enter) { play.pick_up() }
     if ui.is_pressed(:char('u')) { play.season.undo() }
     if ui.is_pressed(:char('s')) { play.review() }
-    if ui.is_pressed(:enter) { play.go_out() }
+
+    // Enter leads here from the other screens, so one press too many mustn't spend a rehearsal.
+    if ui.is_pressed(:char('g')) { play.go_out() }
   } else {
     if ui.is_pressed(:char(' ')) or ui.is_pressed(:enter) { play.put_down() }
     if ui.is_pressed(:escape) { play.put_back() }
