@@ -28,7 +28,7 @@ pub data Mark { fault: Fault, points: Int, second: Size, place: Size }
 pub fn Mark.reason(self) -> Text {
   match @fault {
     :gap(gap) => "{gap.judge} saw {gap.meters} m between {gap.ahead} and {gap.behind}"
-    :flat(judge, group) => "{judge} saw {group} go by with no energy"
+    :flat(judge, group) => "{judge} saw {group} go by looking tired"
     :story(earlier, later) => "The story runs backward: {earlier}, then {later}"
     :late(seconds) => "The parade ran {clock(seconds)} over its time"
   }

@@ -73,8 +73,8 @@ test "the gaps that are marked are just those that a judge could see" (sketches:
 
 test "each judge marks dancers who have run out of energy by then" {
   lineup = [drummers(), float("A"), float("B"), float("C"), float("D"), wing("Tail", :heavy)]
-  expect marks_for(lineup, avenue_of_two_judges()).filter(mark => mark.contains("energy"))
-    == ["2 Beto saw Tail go by with no energy"]
+  expect marks_for(lineup, avenue_of_two_judges()).filter(mark => mark.contains("tired"))
+    == ["2 Beto saw Tail go by looking tired"]
 }
 
 test "the story may repeat a chapter, and have other groups between its chapters" {

@@ -105,8 +105,8 @@ test "the scorecard gives the reason for every point that was lost" {
   expect screen.contains("-8  The story runs backward: Coral Queens, then Raindrops")
   expect screen.contains("-2  Dona Célia saw 13 m between Paddle Steamer and Whirlpool")
   expect screen.contains("-3  Seu Otávio saw 13 m between Paddle Steamer and Whirlpool")
-  expect screen.contains("-2  Dona Célia saw Coral Queens go by with no energy")
-  expect screen.contains("-2  Seu Otávio saw Coral Queens go by with no energy")
+  expect screen.contains("-2  Dona Célia saw Coral Queens go by looking tired")
+  expect screen.contains("-2  Seu Otávio saw Coral Queens go by looking tired")
   expect screen.contains("-20  The parade ran 3:15 over its time")
 }
 
