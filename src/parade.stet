@@ -39,6 +39,26 @@ pub type Column { pub readonly marchers: List<Marcher> }
   // Each group is wholly behind the one before it.
   claim every place in 1..@marchers.size { @marchers[place].front < @marchers[place - 1].back() }
 
+// The column has the lineup's groups, in its order and at their full lengths.
+pub spec fn Column.is_of(self, lineup: [Group]) -> Bool {
+  @marchers.size == lineup.size
+    and every place in 0..lineup.size { @marchers[place].length == lineup[place].kind.length }
+}
+
+spec fn Column.is_no_farther_than(self, later: Column) -> Bool {
+  @marchers.size == later.marchers.size
+    and every place in 0..@marchers.size { @marchers[place].front <= later.marchers[place].front }
+}
+
+// No two groups ever share a spot, even if they aren't neighbors.
+pub proof fn nobody_overlaps(column: Column, lineup: [Group], ahead: Size, behind: Size) {
+  require column.is_of(lineup) and ahead < behind < lineup.size
+  claim column.marchers[behind].front < column.marchers[ahead].front - lineup[ahead].kind.length
+  decreases behind
+
+  if ahead + 1 < behind { nobody_overlaps(column, lineup, ahead, behind - 1) }
+}
+
 // The empty stretch between the group at `place` and the one before it.
 pub fn Column.gap_before(self, place: Int) -> Int {
   @marchers[place - 1].back() - @marchers[place].front
@@ -69,8 +89,33 @@ pub fn Parade.arrival(self, place: Size, position: Int) -> Size {
 
 // With no ports, this can't read a clock or roll a die: its arguments alone decide the parade.
 pub fn march(lineup: [Group], avenue: Avenue) -> Parade uses nothing {
+  claim result.lineup == lineup and result.avenue == avenue
+  claim every column in result.seconds { column.is_of(lineup) }
+
+  // Nobody walks backward.
+  claim every second in 1..result.seconds.size {
+    result.seconds[second - 1].is_no_farther_than(result.seconds[second])
+  }
+
+  // The clock stops at the first second when everyone is over the finish line.
+  claim result.seconds.size > 0
+  claim every second, column in result.seconds {
+    (second == result.seconds.size - 1)
+      == every marcher in column.marchers { marcher.front - marcher.length >= avenue.length }
+  }
+
   var seconds = List<Column>(), column = line_up(lineup)
   while column.marchers.any(marcher => marcher.back() < avenue.length) {
+    invariant column.is_of(lineup) and every earlier in seconds { earlier.is_of(lineup) }
+    invariant every second in 1..seconds.size {
+      seconds[second - 1].is_no_farther_than(seconds[second])
+    }
+
+    invariant if seconds.size > 0 { seconds[seconds.size - 1].is_no_farther_than(column) }
+    invariant every earlier in seconds {
+      any marcher in earlier.marchers { marcher.front - marcher.length < avenue.length }
+    }
+
     next = column.after_a_second(lineup, avenue)
     seconds.push(column)
     column = next
@@ -82,6 +127,8 @@ pub fn march(lineup: [Group], avenue: Avenue) -> Parade uses nothing {
 
 // The column as it waits behind the starting line.
 pub fn line_up(lineup: [Group]) -> Column {
+  claim result.is_of(lineup)
+
   var marchers = List<Marcher>()
   for group in lineup {
     front = if marchers.last() is some(ahead) { ahead.back() - usual_gap } else { 0 }
@@ -93,8 +140,19 @@ pub fn line_up(lineup: [Group]) -> Column {
 
 // Groups move from the front to the back, so each one sees the room that has just been made for it.
 fn Column.after_a_second(self, lineup: [Group], avenue: Avenue) -> Column {
+  proved require @is_of(lineup)
+  claim result.is_of(lineup) and @is_no_farther_than(result)
+
   var marchers = List<Marcher>()
   for place, marcher in @marchers {
+    invariant marchers.size == place
+    invariant every done in 0..place {
+      marchers[done].length == @marchers[done].length
+        and marchers[done].front >= @marchers[done].front
+    }
+
+    invariant every done in 1..place { marchers[done].front < marchers[done - 1].back() }
+
     group = lineup[place]
     room = marchers.last().map(ahead => ahead.back() - marcher.front)
     gap_behind = if place + 1 < @marchers.size { @gap_before(place + 1) } else { 0 }
@@ -123,6 +181,8 @@ data Step { stride: Size, activity: Activity }
 
 // `room` is the distance to the group ahead, or none for the leader, who sets the pace.
 fn choose_step(group: Group, energy: Energy, room: Int?, gap_behind: Int) -> Step {
+  claim if room is some(gap) and gap > 0 { result.stride < gap }
+
   stroll = tired_pace(group.weight.stroll, energy)
   hurry = tired_pace(group.weight.hurry, energy)
   gap = room else return Step { stride: stroll, activity: :marching }
@@ -144,6 +204,8 @@ fn choose_step(group: Group, energy: Energy, room: Int?, gap_behind: Int) -> Ste
 
 // Takes the step, unless the group is performing, or comes level with a judge partway through it.
 fn Marcher.stepped(self, group: Group, step: Step, avenue: Avenue) -> Marcher {
+  claim result.length == @length and @front <= result.front <= @front + step.stride
+
   if @pause_left > 0 {
     return Marcher { ..self, pause_left: @pause_left - 1, activity: :performing }
   }
