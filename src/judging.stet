@@ -26,6 +26,10 @@ pub type Fault =
 pub data Mark { fault: Fault, points: Int, second: Size, place: Size }
 
 pub fn Mark.reason(self) -> Text {
+  claim if @fault is :gap(gap) {
+    result.contains(gap.judge) and result.contains(gap.ahead) and result.contains(gap.behind)
+  }
+
   match @fault {
     :gap(gap) => "{gap.judge} saw {gap.meters} m between {gap.ahead} and {gap.behind}"
     :flat(judge, group) => "{judge} saw {group} go by looking tired"
@@ -41,26 +45,130 @@ pub data Scorecard { marks: List<Mark> }
 
 pub fn Scorecard.score(self) -> Int { perfect_score - @marks.sum(mark => mark.points) }
 
+// The rule for gaps is stated again here for the claims, with none of the code that applies it.
+spec fn empty_road(column: Column, place: Int) -> Int {
+  column.marchers[place - 1].front
+    - column.marchers[place - 1].length
+    - column.marchers[place].front
+}
+
+// Some of the gap before `place` is within 15 meters of the judge, and it's at least a meter too
+// wide.
+spec fn objects(judge: Judge, column: Column, place: Int) -> Bool {
+  from = column.marchers[place].front
+  width = empty_road(column, place)
+  width >= 100 * (judge.tolerance + 1) and from - 1500 <= judge.position <= from + width + 1500
+}
+
+// The mark names this judge and two neighbors, and gives the gap that the judge saw between them.
+spec fn reports(mark: Mark, parade: Parade, judge: Judge) -> Bool {
+  mark.fault is :gap(gap)
+    and 1 <= mark.place < parade.lineup.size
+    and mark.second < parade.seconds.size
+    and gap.judge == judge.name
+    and gap.ahead == parade.lineup[mark.place - 1].name
+    and gap.behind == parade.lineup[mark.place].name
+    and objects(judge, parade.seconds[mark.second], mark.place)
+    and gap.meters == empty_road(parade.seconds[mark.second], mark.place) / 100
+    and mark.points == min(gap.meters - judge.tolerance, 10)
+}
+
+spec fn is_ever_seen(parade: Parade, judge: Judge, place: Int) -> Bool {
+  any column in parade.seconds { objects(judge, column, place) }
+}
+
+// Each gap that the judge ever saw among the first `groups` groups has a mark from that judge.
+spec fn marks_all_seen(marks: [Mark], parade: Parade, judge: Judge, groups: Int) -> Bool {
+  every place in 1..groups {
+    if is_ever_seen(parade, judge, place) {
+      any mark in marks { mark.place == place and reports(mark, parade, judge) }
+    }
+  }
+}
+
+spec fn has_whole_lineup(parade: Parade) -> Bool {
+  every column in parade.seconds { column.marchers.size == parade.lineup.size }
+}
+
 pub fn score_parade(parade: Parade) -> Scorecard uses nothing {
+  require parade.seconds.all(column => column.marchers.size == parade.lineup.size)
+
+  // Every point lost for a gap names the two groups and a judge who saw it.
+  claim every mark in result.marks {
+    if mark.fault is :gap(_) {
+      any judge in parade.avenue.judges { reports(mark, parade, judge) }
+    }
+  }
+
+  // No gap that a judge sees goes unmarked.
+  claim every judge in parade.avenue.judges {
+    marks_all_seen(result.marks, parade, judge, parade.lineup.size)
+  }
+
   marks = gap_marks(parade) + flat_marks(parade) + story_marks(parade) + late_marks(parade)
   Scorecard { marks: marks.sorted_by(mark => mark.second) }
 }
 
 // Each judge marks each gap once, at the widest that they saw it.
 fn gap_marks(parade: Parade) -> List<Mark> {
+  proved require has_whole_lineup(parade)
+  claim every mark in result {
+    any judge in parade.avenue.judges { reports(mark, parade, judge) }
+  }
+
+  claim every judge in parade.avenue.judges {
+    marks_all_seen(result, parade, judge, parade.lineup.size)
+  }
+
   var marks = List<Mark>()
-  for judge in parade.avenue.judges {
-    for place in 1..parade.lineup.size {
-      if gap_mark(parade, judge, place) is some(mark) { marks.push(mark) }
+  for index, judge in parade.avenue.judges {
+    invariant every mark in marks {
+      any giver in parade.avenue.judges { reports(mark, parade, giver) }
     }
+
+    invariant every done in parade.avenue.judges[..index] {
+      marks_all_seen(marks, parade, done, parade.lineup.size)
+    }
+
+    marks.append(gap_marks_of(parade, judge))
+  }
+
+  marks
+}
+
+fn gap_marks_of(parade: Parade, judge: Judge) -> List<Mark> {
+  proved require has_whole_lineup(parade)
+  claim every mark in result { reports(mark, parade, judge) }
+  claim marks_all_seen(result, parade, judge, parade.lineup.size)
+
+  var marks = List<Mark>()
+  for place in 1..parade.lineup.size {
+    invariant every mark in marks { reports(mark, parade, judge) }
+    invariant marks_all_seen(marks, parade, judge, place)
+
+    if gap_mark(parade, judge, place) is some(mark) { marks.push(mark) }
   }
 
   marks
 }
 
 fn gap_mark(parade: Parade, judge: Judge, place: Size) -> Mark? {
+  proved require has_whole_lineup(parade) and 1 <= place < parade.lineup.size
+  claim if result is some(mark) {
+    mark.place == place and reports(mark, parade, judge)
+  } else {
+    not is_ever_seen(parade, judge, place)
+  }
+
   var meters = 0, widest_at: Size = 0
   for second, column in parade.seconds {
+    invariant every earlier in parade.seconds[..second] {
+      meters_seen(earlier, judge, place) <= meters
+    }
+
+    invariant meters == 0
+      or (widest_at < second and meters == meters_seen(parade.seconds[widest_at], judge, place))
+
     seen = meters_seen(column, judge, place)
     if seen > meters { (meters, widest_at) = (seen, second) }
   }
@@ -90,6 +198,8 @@ pub fn meters_seen(column: Column, judge: Judge, place: Size) -> Int {
 
 // Each judge looks at each group's energy once, as it comes level with their box.
 fn flat_marks(parade: Parade) -> List<Mark> {
+  claim every mark in result { mark.fault is :flat(_, _) }
+
   var marks = List<Mark>()
   for judge in parade.avenue.judges {
     for place, group in parade.lineup {
@@ -109,6 +219,8 @@ fn flat_marks(parade: Parade) -> List<Mark> {
 
 // A group that takes the story backward is marked as it enters the avenue.
 fn story_marks(parade: Parade) -> List<Mark> {
+  claim every mark in result { mark.fault is :story(_, _) }
+
   var marks = List<Mark>()
   for place, group in parade.lineup {
     setback = story_setback(parade.lineup, place) else continue
@@ -138,6 +250,8 @@ pub fn story_setback(lineup: [Group], place: Size) -> Setback? {
 }
 
 fn late_marks(parade: Parade) -> List<Mark> {
+  claim every mark in result { mark.fault is :late(_) }
+
   overtime = parade.duration() - parade.avenue.time_limit
   if overtime <= 0 { return [] }
 

@@ -18,6 +18,19 @@ pub type Season {
   // for every event, so they're shared.
   pub readonly outings: List<Frozen<Outing>> = [],
 }
+  // Every group parades exactly once, however they're moved and whatever is undone.
+  claim is_permutation(@lineup, @carnival.groups)
+  claim every lineup in @earlier_lineups { is_permutation(lineup, @carnival.groups) }
+
+  // After a rehearsal there are three changes at most, and none after the fourth parade.
+  claim @outings.size <= 4
+  claim if @outings.size > 0 { @earlier_lineups.size <= 3 }
+  claim if @outings.size == 4 { @earlier_lineups.size == 0 }
+
+  // No change goes uncounted: undoing them all gives the order that last went out.
+  claim if @outings.size > 0 {
+    (@earlier_lineups.first() else @lineup) == @outings[@outings.size - 1].parade.lineup
+  }
 
 pub fn Season.new(carnival: Carnival) -> Season { Season { carnival, lineup: carnival.groups } }
 
@@ -29,14 +42,18 @@ pub fn Season.changes_left(self) -> Int? {
   if @is_over() { 0 } else { changes_allowed - @earlier_lineups.size }
 }
 
-pub fn Season.can_change(self) -> Bool { @changes_left() != 0 }
+pub fn Season.can_change(self) -> Bool {
+  claim result == (@outings.size == 0 or (@outings.size < 4 and @earlier_lineups.size < 3))
 
-pub fn Season.can_undo(self) -> Bool { not @earlier_lineups.is_empty() }
+  @changes_left() != 0
+}
 
 // Moves one group any distance, which is one change. Putting it back where it was costs nothing.
 pub fn Season.move(edit self, from: Size, to: Size) {
   require from < @lineup.size and to < @lineup.size
   require @can_change()
+  claim @lineup == moved(old @lineup, from, to)
+  claim @earlier_lineups.size == (old @earlier_lineups).size + if from == to { 0 } else { 1 }
 
   if from == to { return }
   @earlier_lineups.push(@lineup)
@@ -44,6 +61,13 @@ pub fn Season.move(edit self, from: Size, to: Size) {
 }
 
 pub fn moved(lineup: [Group], from: Size, to: Size) -> List<Group> {
+  require from < lineup.size and to < lineup.size
+  claim is_permutation(result, lineup)
+
+  // One group moves, and the others keep their order.
+  claim result[to] == lineup[from]
+  claim result[..to] + result[to + 1..] == lineup[..from] + lineup[from + 1..]
+
   var groups = copy lineup
   group = groups.remove(from)
   groups.insert(to, group)
@@ -58,6 +82,7 @@ pub fn Season.undo(edit self) {
 // Holds the next rehearsal, or after the last of them, carnival night.
 pub fn Season.go_out(edit self) {
   require not @is_over()
+  claim @outings.size == (old @outings).size + 1 and @earlier_lineups.size == 0
 
   parade = march(@lineup, @carnival.avenue)
   @outings.push(Frozen.of(Outing { card: score_parade(parade), parade }))

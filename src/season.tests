@@ -50,7 +50,7 @@ test "changes don't carry over, and the season ends with its fourth parade" {
   }
 
   season.go_out()
-  expect season.is_over() and not season.can_change() and not season.can_undo()
+  expect season.is_over() and not season.can_change() and season.earlier_lineups.is_empty()
 }
 
 test "an order gives the same parade and score, whatever was rehearsed before it" {
