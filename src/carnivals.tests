@@ -1,5 +1,7 @@
+import random
 import ./judging { score_parade }
 import ./parade { march }
+import ./school { Carnival, Group }
 
 test "a carnival has one set of drummers, and no two groups with the same name" {
   groups = all[each(0..all.size)].groups
@@ -42,4 +44,34 @@ test "sorting by chapter isn't enough to win" {
   carnival = all[each(0..all.size)]
   by_chapter = carnival.groups.sorted_by(group => Int(group.chapter else 9))
   expect score_parade(march(by_chapter, carnival.avenue)).score() < 95
+}
+
+// Returning at all shows that the parade ended.
+fn check_order(carnival: Carnival, lineup: [Group]) {
+  parade = march(lineup, carnival.avenue)
+  expect parade.duration() < 30 * 60
+  for mark in score_parade(parade).marks {
+    expect mark.points > 0
+    expect mark.reason().char_count() <= 68  // It has to fit on an 80-column scorecard.
+  }
+}
+
+test "all 720 orders of the first carnival get to the end" {
+  for number in 0..720 {
+    var waiting = copy all[0].groups, lineup = List<Group>(), digits = number
+    for left in reverse 1..=waiting.size {
+      lineup.push(waiting.remove(digits % left))
+      digits /= left
+    }
+
+    check_order(all[0], lineup)
+  }
+}
+
+test "a shuffled order of any carnival gets to the end" (seed: u32) {
+  for carnival in all {
+    var lineup = copy carnival.groups, rng = random.new(seed)
+    rng.shuffle(edit lineup)
+    check_order(carnival, lineup)
+  }
 }

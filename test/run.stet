@@ -1,6 +1,6 @@
 // Types into the built program, PROGRAM, on a terminal of its own, and checks what it draws.
 //
-// Keep this to starting, a key or two and quitting. Test whole screens with a ui.Session.
+// Keep this to starting, one parade and quitting. Test whole screens with a ui.Session.
 import exec
 import net
 import settings
@@ -32,6 +32,13 @@ fn main() {
   wait_for(terminal, edit screen, "The River Who Ran Away to Sea")
   terminal.add("\r".bytes)
   wait_for(terminal, edit screen, "Coral Queens")
+  terminal.add("m\x1b[A\r".bytes)
+
+  // The largest carnival plays to its end on the real clock, at the faster speed.
+  wait_for(terminal, edit screen, "Shadow Troupe")
+  terminal.add("gf".bytes)
+  wait_for(terminal, edit screen, "42 points")
+  wait_for(terminal, edit screen, "Dona Célia saw 18 m between Shining City and Flag Couple")
   terminal.add("q".bytes)
 
   // Read to the end, since it can't end while the terminal's buffer is full.
