@@ -86,6 +86,17 @@ spec fn marks_all_seen(marks: [Mark], parade: Parade, judge: Judge, groups: Int)
   }
 }
 
+// Among the first `groups` groups, no chapter comes anywhere after a later one.
+spec fn is_in_sequence(lineup: [Group], groups: Int) -> Bool {
+  every later in 0..groups {
+    every earlier in 0..later {
+      if lineup[earlier].chapter is some(first) and lineup[later].chapter is some(second) {
+        first <= second
+      }
+    }
+  }
+}
+
 spec fn has_whole_lineup(parade: Parade) -> Bool {
   every column in parade.seconds { column.marchers.size == parade.lineup.size }
 }
@@ -105,7 +116,20 @@ pub fn score_parade(parade: Parade) -> Scorecard uses nothing {
     marks_all_seen(result.marks, parade, judge, parade.lineup.size)
   }
 
-  marks = gap_marks(parade) + flat_marks(parade) + story_marks(parade) + late_marks(parade)
+  // The story and the time are marked exactly when they're at fault.
+  claim result.marks.any(mark => mark.fault is :story(_, _))
+    == not is_in_sequence(parade.lineup, parade.lineup.size)
+  claim result.marks.any(mark => mark.fault is :late(_))
+    == (parade.seconds.size - 1 > parade.avenue.time_limit)
+
+  var marks = gap_marks(parade) + flat_marks(parade)
+  spec first_of_story = marks.size
+  marks += story_marks(parade)
+  marks += late_marks(parade)
+  prove if not is_in_sequence(parade.lineup, parade.lineup.size) {
+    marks[first_of_story].fault is :story(_, _)
+  }
+
   Scorecard { marks: marks.sorted_by(mark => mark.second) }
 }
 
@@ -220,9 +244,12 @@ fn flat_marks(parade: Parade) -> List<Mark> {
 // A group that takes the story backward is marked as it enters the avenue.
 fn story_marks(parade: Parade) -> List<Mark> {
   claim every mark in result { mark.fault is :story(_, _) }
+  claim result.is_empty() == is_in_sequence(parade.lineup, parade.lineup.size)
 
   var marks = List<Mark>()
   for place, group in parade.lineup {
+    invariant marks.is_empty() == is_in_sequence(parade.lineup, place)
+
     setback = story_setback(parade.lineup, place) else continue
     marks.push(Mark {
       fault: :story(parade.lineup[setback.from].name, group.name),
@@ -240,8 +267,14 @@ pub data Setback { from: Size, chapters: Int }
 
 // How far the group at `place` takes the story back from the last group that told any of it.
 pub fn story_setback(lineup: [Group], place: Size) -> Setback? {
+  require place < lineup.size
+  claim if result is not none { not is_in_sequence(lineup, place + 1) }
+  claim if result is none and is_in_sequence(lineup, place) { is_in_sequence(lineup, place + 1) }
+
   chapter = try lineup[place].chapter
   for from in reverse 0..place {
+    invariant every between in from..place { lineup[between].chapter is none }
+
     previous = lineup[from].chapter else continue
     return if previous > chapter { Setback { from, chapters: previous - chapter } } else { none }
   }
@@ -251,6 +284,7 @@ pub fn story_setback(lineup: [Group], place: Size) -> Setback? {
 
 fn late_marks(parade: Parade) -> List<Mark> {
   claim every mark in result { mark.fault is :late(_) }
+  claim result.is_empty() == (parade.seconds.size - 1 <= parade.avenue.time_limit)
 
   overtime = parade.duration() - parade.avenue.time_limit
   if overtime <= 0 { return [] }
