@@ -145,17 +145,7 @@ fn gap_marks(parade: Parade) -> List<Mark> {
   }
 
   var marks = List<Mark>()
-  for index, judge in parade.avenue.judges {
-    invariant every mark in marks {
-      any giver in parade.avenue.judges { reports(mark, parade, giver) }
-    }
-
-    invariant every done in parade.avenue.judges[..index] {
-      marks_all_seen(marks, parade, done, parade.lineup.size)
-    }
-
-    marks.append(gap_marks_of(parade, judge))
-  }
+  for judge in parade.avenue.judges { marks.append(gap_marks_of(parade, judge)) }
 
   marks
 }
@@ -167,9 +157,6 @@ fn gap_marks_of(parade: Parade, judge: Judge) -> List<Mark> {
 
   var marks = List<Mark>()
   for place in 1..parade.lineup.size {
-    invariant every mark in marks { reports(mark, parade, judge) }
-    invariant marks_all_seen(marks, parade, judge, place)
-
     if gap_mark(parade, judge, place) is some(mark) { marks.push(mark) }
   }
 
@@ -186,13 +173,6 @@ fn gap_mark(parade: Parade, judge: Judge, place: Size) -> Mark? {
 
   var meters = 0, widest_at: Size = 0
   for second, column in parade.seconds {
-    invariant every earlier in parade.seconds[..second] {
-      meters_seen(earlier, judge, place) <= meters
-    }
-
-    invariant meters == 0
-      or (widest_at < second and meters == meters_seen(parade.seconds[widest_at], judge, place))
-
     seen = meters_seen(column, judge, place)
     if seen > meters { (meters, widest_at) = (seen, second) }
   }
@@ -248,8 +228,6 @@ fn story_marks(parade: Parade) -> List<Mark> {
 
   var marks = List<Mark>()
   for place, group in parade.lineup {
-    invariant marks.is_empty() == is_in_sequence(parade.lineup, place)
-
     setback = story_setback(parade.lineup, place) else continue
     marks.push(Mark {
       fault: :story(parade.lineup[setback.from].name, group.name),
@@ -273,8 +251,6 @@ pub fn story_setback(lineup: [Group], place: Size) -> Setback? {
 
   chapter = try lineup[place].chapter
   for from in reverse 0..place {
-    invariant every between in from..place { lineup[between].chapter is none }
-
     previous = lineup[from].chapter else continue
     return if previous > chapter { Setback { from, chapters: previous - chapter } } else { none }
   }

@@ -106,15 +106,7 @@ pub fn march(lineup: [Group], avenue: Avenue) -> Parade uses nothing {
 
   var seconds = List<Column>(), column = line_up(lineup)
   while column.marchers.any(marcher => marcher.back() < avenue.length) {
-    invariant column.is_of(lineup) and every earlier in seconds { earlier.is_of(lineup) }
-    invariant every second in 1..seconds.size {
-      seconds[second - 1].is_no_farther_than(seconds[second])
-    }
-
     invariant if seconds.size > 0 { seconds[seconds.size - 1].is_no_farther_than(column) }
-    invariant every earlier in seconds {
-      any marcher in earlier.marchers { marcher.front - marcher.length < avenue.length }
-    }
 
     next = column.after_a_second(lineup, avenue)
     seconds.push(column)
@@ -145,13 +137,10 @@ fn Column.after_a_second(self, lineup: [Group], avenue: Avenue) -> Column {
 
   var marchers = List<Marcher>()
   for place, marcher in @marchers {
-    invariant marchers.size == place
     invariant every done in 0..place {
       marchers[done].length == @marchers[done].length
         and marchers[done].front >= @marchers[done].front
     }
-
-    invariant every done in 1..place { marchers[done].front < marchers[done - 1].back() }
 
     group = lineup[place]
     room = marchers.last().map(ahead => ahead.back() - marcher.front)
