@@ -15,3 +15,20 @@
 5. However I rearrange them, every group parades exactly once.
 6. After a rehearsal I get my few changes, and no more.
 7. Every parade ends, and every carnival can be won.
+
+## Other rules
+The help screen gives the scoring. Beyond that:
+- A judge sees 15 m each way, and sees a gap if any part of it is in that stretch. Gaps count in
+  whole meters, rounded down. Each judge marks each pair of groups once, at the widest that they saw.
+- Groups like to be 4 m apart, and bunch up to 1 m. The leader never waits for anyone.
+- Only dancers tire, and only once they've entered the avenue. They recover within earshot of the
+  drums. With no energy left they make four fifths of their pace.
+- The story is compared with the last group that had a chapter, so one group that's out of place
+  gets one mark.
+- Part of ten seconds late costs as much as all ten.
+- A score can go below zero, so that the marks always add up.
+- A change is one group moved any distance. Putting it back where it was picked up is free, undo
+  gives a change back, and unused changes don't carry over.
+- The rival schools always score 95, 90, 80 and 65, and the player wins a tie.
+- Trying a carnival again starts from the last lineup. Seasons and best scores last until the player
+  quits, and nothing is saved.
