@@ -27,7 +27,7 @@ It needs a UTF-8 terminal of at least 80 columns by 24 rows. It reads and writes
 
 | Where | Keys |
 |-|-|
-| Everywhere | `?` explains the rules, `m` opens the menu and `q` quits. `h j k l` work as arrows |
+| In a carnival | `?` explains the rules, `m` opens the menu and `q` quits. `h j k l` work as arrows |
 | Lineup | `↑ ↓` choose, Space picks a group up or puts it down, `u` undoes, `g` starts the parade, `s` shows the last marks |
 | Parade | Space pauses, `← →` wind, `f` goes faster, `↑ ↓` follow a group, Enter skips to the scorecard |
 | Scorecard | `↑ ↓` choose a mark, Space shows the moment that it was given, `r` replays, Enter goes on |
@@ -42,7 +42,7 @@ For any lineup and any avenue, whenever a parade comes to an end:
 - The story is marked if and only if its chapters are out of sequence, and the time if and only if
   the parade is late.
 - Moving and undoing never lose or repeat a group. A change moves just one group, and there are at
-  most three between one parade and the next.
+  most three after each rehearsal, not counting those that were undone.
 
 The same order always gives the same parade and score. The compiler checks that marching and judging
 use no clock, random source or other input from outside.
