@@ -15,6 +15,7 @@
 5. However I rearrange them, every group parades exactly once.
 6. After a rehearsal I get my few changes, and no more.
 7. Every parade ends, and every carnival can be won.
+8. I can read all of the game's text in a window of 80 columns by 24 rows.
 
 ## Other rules
 The help screen gives the scoring. Beyond that:

@@ -7,7 +7,7 @@ pub const all: List<Carnival> = [river(), moon(), ants(), firefly()]
 fn river() -> Carnival {
   Carnival {
     theme: "The River Who Ran Away to Sea",
-    advice: "When performers stop, the dancers ahead spread out to hide the gap. Floats don't.",
+    advice: "When performers stop, dancers ahead spread out to hide the gap. Floats don't.",
     chapters: ["Spring", "Rapids", "Sea"],
     groups: [
       Group {

@@ -278,3 +278,84 @@ test "holding Enter down spends no rehearsal" {
   _ = player.press(enter + "g" + enter.repeat(20))
   expect player.app.plays[0].season.outings.size == 1
 }
+
+// The words that a window of this size would show. The rows of the street and the map are left out,
+// since they're drawn to the window's width. They're the only ones with the night behind them.
+fn Player.words_at(self, size: (Int, Int)) -> List<Text> {
+  var state = copy @app, session = ui.Session.new(size), words = List<Text>()
+  frame = session.render((edit provider) => with ui.View = edit provider { show(edit state) })
+  for runs in frame.runs() {
+    if runs.any(run => run.style.background is :numbered(233)) { continue }
+    for word in runs.map(run => run.text).join("").words() { words.push(word) }
+  }
+
+  words
+}
+
+// A canvas cuts text off without a sign, so this compares the smallest window with a roomy one.
+// Screens that list marks show more of them if they have more rows, so those are only widened.
+fn Player.expect_nothing_cut_off(self) {
+  lists_marks =
+    not @app.is_in_help and not @app.is_in_menu and @app.plays[@app.selected].screen is not :lineup
+  words = @words_at((80, 24))
+  expect words.size > 10
+  expect words == @words_at((160, if lists_marks { 24 } else { 48 }))
+}
+
+// Presses each of the keys in turn, and looks at the screen after each.
+fn Player.press_and_check_fit(edit self, keys: [Str]) {
+  for key in keys {
+    _ = @press(key)
+    @expect_nothing_cut_off()
+  }
+}
+
+test "no text is cut off at 80 by 24, on any screen of a whole season" {
+  index = each(0..carnivals.all.size)
+  groups = carnivals.all[index].groups.size
+  var player = Player.new()
+  player.press_and_check_fit([down.repeat(index), "?", escape, enter])
+  for _ in 0..4 {
+    // Describe every group, and use up the changes.
+    player.press_and_check_fit(List.filled(groups, down))
+    for _ in 0..3 { player.press_and_check_fit([" jj", " "]) }
+
+    // Follow each group for a part of the parade.
+    player.press_and_check_fit(["g", " f"])
+    for _ in 0..groups { player.press_and_check_fit([down + right.repeat(9)]) }
+
+    // Choose each mark, and see its moment.
+    player.press_and_check_fit([enter])
+    for _ in 0..player.app.plays[index].latest().card.marks.size {
+      player.press_and_check_fit([" ", enter + down])
+    }
+
+    player.press_and_check_fit([enter])
+  }
+
+  player.press_and_check_fit(["m"])
+}
+
+// A wider window wouldn't help text that's written over by the next column, or by the next row.
+test "all of a carnival's own text is shown whole at 80 by 24" {
+  index = each(0..carnivals.all.size)
+  carnival = carnivals.all[index]
+  var player = Player.new()
+  expect player.press(down.repeat(index)).contains("▸ {carnival.theme} ")
+  _ = player.press(enter)
+  for place, group in carnival.groups {
+    lines = player.screen().lines()
+    row = lines[3 + place]
+    expect row.contains(" {group.name} ")
+    if group.chapter is some(chapter) {
+      expect row.contains("{chapter} {carnival.chapters[chapter - 1]} ")
+    }
+
+    expect lines[0].contains(carnival.theme)
+    expect lines[14].trim() == group.about and lines[15].trim() == carnival.advice
+    _ = player.press(down)
+  }
+
+  screen = player.press("g")
+  for judge in carnival.avenue.judges { expect screen.contains("▾ {judge.name}") }
+}
