@@ -33,7 +33,8 @@ It needs a UTF-8 terminal of at least 80 columns by 24 rows. It reads and writes
 | Scorecard | `↑ ↓` choose a mark, Space shows the moment that it was given, `r` replays, Enter goes on |
 
 ## What's proved
-For any lineup and any avenue, whenever a parade comes to an end:
+For any lineup and any avenue:
+- Every parade ends. Its groups can't hold each other up forever.
 - No two groups ever overlap or change places, and none walks backward. The clock stops at the
   first second when every group is over the line.
 - Every mark for a gap names two neighboring groups and a judge who had that gap in sight. It gives
@@ -48,8 +49,7 @@ The same order always gives the same parade and score. The compiler checks that 
 use no clock, random source or other input from outside.
 
 ## What's only tested
-- That every parade ends: for all 720 orders of the first carnival, for shuffles of the others and
-  for generated lineups. Also that each carnival can score 100.
+- That each carnival can score 100.
 - Paces, stops and energy, the marks for tired dancers, what a story or time mark costs, and adding
   up the score.
 - That a judge marks a gap only once, at its widest.

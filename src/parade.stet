@@ -1,6 +1,8 @@
 // Marches a lineup down the avenue, a second at a time, and keeps every second for the judges and
 // the screen. A group's place is its index in the lineup, so place 0 leads.
-import ./school { Avenue, Group }
+import ./school { Avenue, Group, longest_pause }
+
+part proofs/ending
 
 // The gap that groups like to keep, and the smallest that they can be squeezed into.
 const usual_gap = 400
@@ -92,6 +94,9 @@ pub fn march(lineup: [Group], avenue: Avenue) -> Parade uses nothing {
   claim result.lineup == lineup and result.avenue == avenue
   claim every column in result.seconds { column.is_of(lineup) }
 
+  // Every parade ends. proofs/ending.stet says why.
+  claim terminates
+
   // Nobody walks backward.
   claim every second in 1..result.seconds.size {
     result.seconds[second - 1].is_no_farther_than(result.seconds[second])
@@ -107,8 +112,10 @@ pub fn march(lineup: [Group], avenue: Avenue) -> Parade uses nothing {
   var seconds = List<Column>(), column = line_up(lineup)
   while column.marchers.any(marcher => marcher.back() < avenue.length) {
     invariant if seconds.size > 0 { seconds[seconds.size - 1].is_no_farther_than(column) }
+    decreases column.work_left(lineup, avenue)
 
     next = column.after_a_second(lineup, avenue)
+    proof work_is_done(column, next, lineup, avenue)
     seconds.push(column)
     column = next
   }
@@ -134,9 +141,13 @@ pub fn line_up(lineup: [Group]) -> Column {
 fn Column.after_a_second(self, lineup: [Group], avenue: Avenue) -> Column {
   proved require @is_of(lineup)
   claim result.is_of(lineup) and @is_no_farther_than(result)
+  claim every place in 0..@marchers.size {
+    @keeps_going(place, result.marchers[place], lineup, avenue)
+  }
 
   var marchers = List<Marcher>()
   for place, marcher in @marchers {
+    invariant every done in 0..place { @keeps_going(done, marchers[done], lineup, avenue) }
     invariant every done in 0..place {
       marchers[done].length == @marchers[done].length
         and marchers[done].front >= @marchers[done].front
@@ -171,6 +182,11 @@ data Step { stride: Size, activity: Activity }
 // `room` is the distance to the group ahead, or none for the leader, who sets the pace.
 fn choose_step(group: Group, energy: Energy, room: Int?, gap_behind: Int) -> Step {
   claim if room is some(gap) and gap > 0 { result.stride < gap }
+
+  // Only a group that's close behind another, or is sharing a gap, ever stands still.
+  claim if (room is none or room is some(gap) and gap > usual_gap) and gap_behind <= usual_gap {
+    result.stride > 0
+  }
 
   stroll = tired_pace(group.weight.stroll, energy)
   hurry = tired_pace(group.weight.hurry, energy)

@@ -24,7 +24,8 @@ pub table Weight | stroll: Int | hurry: Int | strain: Int {
 }
 
 pub type Chapter = Int where 1 <= it <= 9
-pub type Pause = Int where 0 <= it <= 60
+pub const longest_pause = 60
+pub type Pause = Int where 0 <= it <= longest_pause
 
 pub data Group {
   name: Text,
