@@ -97,12 +97,8 @@ spec fn is_in_sequence(lineup: [Group], groups: Int) -> Bool {
   }
 }
 
-spec fn has_whole_lineup(parade: Parade) -> Bool {
-  every column in parade.seconds { column.marchers.size == parade.lineup.size }
-}
-
 pub fn score_parade(parade: Parade) -> Scorecard uses nothing {
-  require parade.seconds.all(column => column.marchers.size == parade.lineup.size)
+  claim terminates
 
   // Every point lost for a gap names the two groups and a judge who saw it.
   claim every mark in result.marks {
@@ -135,7 +131,6 @@ pub fn score_parade(parade: Parade) -> Scorecard uses nothing {
 
 // Each judge marks each gap once, at the widest that they saw it.
 fn gap_marks(parade: Parade) -> List<Mark> {
-  proved require has_whole_lineup(parade)
   claim every mark in result {
     any judge in parade.avenue.judges { reports(mark, parade, judge) }
   }
@@ -151,7 +146,6 @@ fn gap_marks(parade: Parade) -> List<Mark> {
 }
 
 fn gap_marks_of(parade: Parade, judge: Judge) -> List<Mark> {
-  proved require has_whole_lineup(parade)
   claim every mark in result { reports(mark, parade, judge) }
   claim marks_all_seen(result, parade, judge, parade.lineup.size)
 
@@ -164,7 +158,7 @@ fn gap_marks_of(parade: Parade, judge: Judge) -> List<Mark> {
 }
 
 fn gap_mark(parade: Parade, judge: Judge, place: Size) -> Mark? {
-  proved require has_whole_lineup(parade) and 1 <= place < parade.lineup.size
+  proved require 1 <= place < parade.lineup.size
   claim if result is some(mark) {
     mark.place == place and reports(mark, parade, judge)
   } else {

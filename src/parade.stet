@@ -79,12 +79,30 @@ pub fn Column.distance_to_drums(self, lineup: [Group], place: Int) -> Int? {
   nearest
 }
 
-pub data Parade { lineup: List<Group>, avenue: Avenue, seconds: List<Column> }
+// Only `march` makes one, so the judges and the screen can rely on these claims.
+pub type Parade {
+  pub readonly lineup: List<Group>,
+  pub readonly avenue: Avenue,
+  pub readonly seconds: List<Column>,
+}
+  claim every column in @seconds { column.is_of(@lineup) }
+
+  // The clock stops at the first second when everyone is over the finish line.
+  claim @seconds.size > 0
+  claim every second, column in @seconds {
+    (second == @seconds.size - 1)
+      == every marcher in column.marchers { marcher.front - marcher.length >= @avenue.length }
+  }
 
 pub fn Parade.duration(self) -> Int { @seconds.size - 1 }
 
 // The second at which the middle of the group at `place` reaches a position on the avenue.
 pub fn Parade.arrival(self, place: Size, position: Int) -> Size {
+  proved require place < @lineup.size and position <= @avenue.length
+
+  // Every group does get there. Only the arithmetic is left to its guards.
+  claim never panics except [Marcher.middle]
+
   @seconds.find_where(column => column.marchers[place].middle() >= position)
     else panic("every group goes the whole length of the avenue")
 }
@@ -92,7 +110,6 @@ pub fn Parade.arrival(self, place: Size, position: Int) -> Size {
 // With no ports, this can't read a clock or roll a die: its arguments alone decide the parade.
 pub fn march(lineup: [Group], avenue: Avenue) -> Parade uses nothing {
   claim result.lineup == lineup and result.avenue == avenue
-  claim every column in result.seconds { column.is_of(lineup) }
 
   // Every parade ends. proofs/ending.stet says why.
   claim terminates
@@ -100,13 +117,6 @@ pub fn march(lineup: [Group], avenue: Avenue) -> Parade uses nothing {
   // Nobody walks backward.
   claim every second in 1..result.seconds.size {
     result.seconds[second - 1].is_no_farther_than(result.seconds[second])
-  }
-
-  // The clock stops at the first second when everyone is over the finish line.
-  claim result.seconds.size > 0
-  claim every second, column in result.seconds {
-    (second == result.seconds.size - 1)
-      == every marcher in column.marchers { marcher.front - marcher.length >= avenue.length }
   }
 
   var seconds = List<Column>(), column = line_up(lineup)

@@ -47,7 +47,14 @@ pub data Judge {
   tolerance: Size,
 }
 
-pub data Avenue { length: Int, time_limit: Size, judges: List<Judge> }
+// Performers take the judges in turn, and a mark knows its judge by name.
+pub data Avenue { length: Size, time_limit: Size, judges: List<Judge> }
+  where judges.all(judge => 0 < judge.position < length), "every group has to pass every judge",
+    every later, judge in judges {
+      judges[..later].all(
+        earlier => earlier.position < judge.position and earlier.name != judge.name
+      )
+    }, "the judges are listed in order, and no two have the same name"
 
 pub data Carnival {
   theme: Text,
