@@ -57,4 +57,5 @@ use no clock, random source or other input from outside.
 
 ## The code
 In src/, parade.stet marches a lineup, judging.stet scores it, and season.stet counts rehearsals and
-changes. carnivals.stet has the four puzzles, and screens/ draws the game.
+changes. carnivals.stet has the four puzzles, and screens/ draws the game. rulebook.stet has the
+rules that the scoring is proved against, and proofs/ has the argument that every parade ends.

@@ -1,0 +1,54 @@
+// The rules of judging, stated again for the claims. They use none of the code or the constants
+// that apply them, so that one slip can't change both.
+part of judging
+
+spec fn empty_road(column: Column, place: Int) -> Int {
+  column.marchers[place - 1].front
+    - column.marchers[place - 1].length
+    - column.marchers[place].front
+}
+
+// Some of the gap before `place` is within 15 meters of the judge, and it's at least a meter too
+// wide.
+spec fn objects(judge: Judge, column: Column, place: Int) -> Bool {
+  from = column.marchers[place].front
+  width = empty_road(column, place)
+  width >= 100 * (judge.tolerance + 1) and from - 1500 <= judge.position <= from + width + 1500
+}
+
+// The mark names this judge and two neighbors, and gives the gap that the judge saw between them.
+spec fn reports(mark: Mark, parade: Parade, judge: Judge) -> Bool {
+  mark.fault is :gap(gap)
+    and 1 <= mark.place < parade.lineup.size
+    and mark.second < parade.seconds.size
+    and gap.judge == judge.name
+    and gap.ahead == parade.lineup[mark.place - 1].name
+    and gap.behind == parade.lineup[mark.place].name
+    and objects(judge, parade.seconds[mark.second], mark.place)
+    and gap.meters == empty_road(parade.seconds[mark.second], mark.place) / 100
+    and mark.points == min(gap.meters - judge.tolerance, 10)
+}
+
+spec fn is_ever_seen(parade: Parade, judge: Judge, place: Int) -> Bool {
+  any column in parade.seconds { objects(judge, column, place) }
+}
+
+// Each gap that the judge ever saw among the first `groups` groups has a mark from that judge.
+spec fn marks_all_seen(marks: [Mark], parade: Parade, judge: Judge, groups: Int) -> Bool {
+  every place in 1..groups {
+    if is_ever_seen(parade, judge, place) {
+      any mark in marks { mark.place == place and reports(mark, parade, judge) }
+    }
+  }
+}
+
+// Among the first `groups` groups, no chapter comes anywhere after a later one.
+spec fn is_in_sequence(lineup: [Group], groups: Int) -> Bool {
+  every later in 0..groups {
+    every earlier in 0..later {
+      if lineup[earlier].chapter is some(first) and lineup[later].chapter is some(second) {
+        first <= second
+      }
+    }
+  }
+}
