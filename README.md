@@ -38,8 +38,9 @@ For any lineup and any avenue:
 - No two groups ever overlap or change places, and none walks backward. The clock stops at the
   first second when every group is over the line.
 - Every mark for a gap names two neighboring groups and a judge who had that gap in sight. It gives
-  the gap's true width at that moment, and costs a point for each meter too many, up to ten. Every
+  the widest that the judge saw it, and costs a point for each meter too many, up to ten. Every
   gap that's too wide for a judge who sees it gets such a mark.
+- Nothing is marked twice. A judge marks a pair of groups, or a tired group, once at most.
 - The story is marked if and only if its chapters are out of sequence, and the time if and only if
   the parade is late.
 - Moving and undoing never lose or repeat a group. A change moves just one group, and there are at
@@ -52,7 +53,6 @@ use no clock, random source or other input from outside.
 - That each carnival can score 100.
 - Paces, stops and energy, the marks for tired dancers, what a story or time mark costs, and adding
   up the score.
-- That a judge marks a gap only once, at its widest.
 - Everything on the screen, and the keys.
 
 ## The code

@@ -62,6 +62,9 @@ pub fn score_parade(parade: Parade) -> Scorecard uses nothing {
     marks_all_seen(result.marks, parade, judge, parade.lineup.size)
   }
 
+  // Nothing is marked twice.
+  claim has_no_repeats(result.marks)
+
   // The story and the time are marked exactly when they're at fault.
   claim result.marks.any(mark => mark.fault is :story(_, _))
     == not is_in_sequence(parade.lineup, parade.lineup.size)
@@ -81,6 +84,7 @@ pub fn score_parade(parade: Parade) -> Scorecard uses nothing {
 
 // Each judge marks each gap once, at the widest that they saw it.
 fn gap_marks(parade: Parade) -> List<Mark> {
+  claim has_no_repeats(result)
   claim every mark in result {
     any judge in parade.avenue.judges { reports(mark, parade, judge) }
   }
@@ -90,17 +94,26 @@ fn gap_marks(parade: Parade) -> List<Mark> {
   }
 
   var marks = List<Mark>()
-  for judge in parade.avenue.judges { marks.append(gap_marks_of(parade, judge)) }
+  for done, judge in parade.avenue.judges {
+    invariant every mark in marks {
+      any earlier in parade.avenue.judges[..done] { reports(mark, parade, earlier) }
+    }
+
+    marks.append(gap_marks_of(parade, judge))
+  }
 
   marks
 }
 
 fn gap_marks_of(parade: Parade, judge: Judge) -> List<Mark> {
   claim every mark in result { reports(mark, parade, judge) }
+  claim has_no_repeats(result)
   claim marks_all_seen(result, parade, judge, parade.lineup.size)
 
   var marks = List<Mark>()
   for place in 1..parade.lineup.size {
+    invariant every mark in marks { mark.place < place }
+
     if gap_mark(parade, judge, place) is some(mark) { marks.push(mark) }
   }
 
@@ -147,19 +160,39 @@ pub fn meters_seen(column: Column, judge: Judge, place: Size) -> Int {
 // Each judge looks at each group's energy once, as it comes level with their box.
 fn flat_marks(parade: Parade) -> List<Mark> {
   claim every mark in result { mark.fault is :flat(_, _) }
+  claim has_no_repeats(result)
 
   var marks = List<Mark>()
-  for judge in parade.avenue.judges {
-    for place, group in parade.lineup {
-      second = parade.arrival(place, judge.position)
-      if parade.seconds[second].marchers[place].energy >= lively_energy { continue }
-      marks.push(Mark {
-        fault: :flat(judge.name, group.name),
-        points: points_for_looking_flat,
-        second,
-        place,
-      })
+  for done, judge in parade.avenue.judges {
+    invariant every mark in marks {
+      any earlier in parade.avenue.judges[..done] {
+        mark.fault is :flat(name, _) and name == earlier.name
+      }
     }
+
+    marks.append(flat_marks_of(parade, judge))
+  }
+
+  marks
+}
+
+fn flat_marks_of(parade: Parade, judge: Judge) -> List<Mark> {
+  proved require judge.position <= parade.avenue.length
+  claim every mark in result { mark.fault is :flat(name, _) and name == judge.name }
+  claim has_no_repeats(result)
+
+  var marks = List<Mark>()
+  for place, group in parade.lineup {
+    invariant every mark in marks { mark.place < place }
+
+    second = parade.arrival(place, judge.position)
+    if parade.seconds[second].marchers[place].energy >= lively_energy { continue }
+    marks.push(Mark {
+      fault: :flat(judge.name, group.name),
+      points: points_for_looking_flat,
+      second,
+      place,
+    })
   }
 
   marks
@@ -168,10 +201,13 @@ fn flat_marks(parade: Parade) -> List<Mark> {
 // A group that takes the story backward is marked as it enters the avenue.
 fn story_marks(parade: Parade) -> List<Mark> {
   claim every mark in result { mark.fault is :story(_, _) }
+  claim has_no_repeats(result)
   claim result.is_empty() == is_in_sequence(parade.lineup, parade.lineup.size)
 
   var marks = List<Mark>()
   for place, group in parade.lineup {
+    invariant every mark in marks { mark.place < place }
+
     setback = story_setback(parade.lineup, place) else continue
     marks.push(Mark {
       fault: :story(parade.lineup[setback.from].name, group.name),
@@ -204,6 +240,7 @@ pub fn story_setback(lineup: [Group], place: Size) -> Setback? {
 
 fn late_marks(parade: Parade) -> List<Mark> {
   claim every mark in result { mark.fault is :late(_) }
+  claim result.size <= 1
   claim result.is_empty() == (parade.seconds.size - 1 <= parade.avenue.time_limit)
 
   overtime = parade.duration() - parade.avenue.time_limit

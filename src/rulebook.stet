@@ -16,7 +16,8 @@ spec fn objects(judge: Judge, column: Column, place: Int) -> Bool {
   width >= 100 * (judge.tolerance + 1) and from - 1500 <= judge.position <= from + width + 1500
 }
 
-// The mark names this judge and two neighbors, and gives the gap that the judge saw between them.
+// The mark names this judge and two neighbors, and gives the widest gap that the judge saw between
+// them.
 spec fn reports(mark: Mark, parade: Parade, judge: Judge) -> Bool {
   mark.fault is :gap(gap)
     and 1 <= mark.place < parade.lineup.size
@@ -27,6 +28,9 @@ spec fn reports(mark: Mark, parade: Parade, judge: Judge) -> Bool {
     and objects(judge, parade.seconds[mark.second], mark.place)
     and gap.meters == empty_road(parade.seconds[mark.second], mark.place) / 100
     and mark.points == min(gap.meters - judge.tolerance, 10)
+    and every column in parade.seconds {
+      if objects(judge, column, mark.place) { empty_road(column, mark.place) / 100 <= gap.meters }
+    }
 }
 
 spec fn is_ever_seen(parade: Parade, judge: Judge, place: Int) -> Bool {
@@ -50,5 +54,23 @@ spec fn is_in_sequence(lineup: [Group], groups: Int) -> Bool {
         first <= second
       }
     }
+  }
+}
+
+// Both marks are for the same thing, whatever moment or cost they give.
+spec fn is_repeat(mark: Mark, other: Mark) -> Bool {
+  match mark.fault {
+    :gap(gap) =>
+      other.fault is :gap(again) and again.judge == gap.judge and other.place == mark.place
+    :flat(judge, _) =>
+      other.fault is :flat(again, _) and again == judge and other.place == mark.place
+    :story(_, _) => other.fault is :story(_, _) and other.place == mark.place
+    :late(_) => other.fault is :late(_)
+  }
+}
+
+spec fn has_no_repeats(marks: [Mark]) -> Bool {
+  every later in 0..marks.size {
+    every earlier in 0..later { not is_repeat(marks[earlier], marks[later]) }
   }
 }
