@@ -40,6 +40,8 @@ For any lineup and any avenue:
 - Every mark for a gap names two neighboring groups and a judge who had that gap in sight. It gives
   the widest that the judge saw it, and costs a point for each meter too many, up to ten. Every
   gap that's too wide for a judge who sees it gets such a mark.
+- A judge marks a group as tired, for two points, if and only if it has under half of its energy as
+  it comes level with them.
 - Nothing is marked twice. A judge marks a pair of groups, or a tired group, once at most.
 - The story is marked if and only if its chapters are out of sequence, and the time if and only if
   the parade is late.
@@ -51,8 +53,7 @@ use no clock, random source or other input from outside.
 
 ## What's only tested
 - That each carnival can score 100.
-- Paces, stops and energy, the marks for tired dancers, what a story or time mark costs, and adding
-  up the score.
+- Paces, stops and energy, what a story or time mark costs, and adding up the score.
 - Everything on the screen, and the keys.
 
 ## The code

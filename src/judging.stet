@@ -62,6 +62,17 @@ pub fn score_parade(parade: Parade) -> Scorecard uses nothing {
     marks_all_seen(result.marks, parade, judge, parade.lineup.size)
   }
 
+  // A judge marks a group as tired exactly when it goes by them with under half of its energy.
+  claim every mark in result.marks {
+    if mark.fault is :flat(_, _) {
+      any judge in parade.avenue.judges { reports_tired(mark, parade, judge) }
+    }
+  }
+
+  claim every judge in parade.avenue.judges {
+    marks_all_tired(result.marks, parade, judge, parade.lineup.size)
+  }
+
   // Nothing is marked twice.
   claim has_no_repeats(result.marks)
 
@@ -159,15 +170,19 @@ pub fn meters_seen(column: Column, judge: Judge, place: Size) -> Int {
 
 // Each judge looks at each group's energy once, as it comes level with their box.
 fn flat_marks(parade: Parade) -> List<Mark> {
-  claim every mark in result { mark.fault is :flat(_, _) }
   claim has_no_repeats(result)
+  claim every mark in result {
+    any judge in parade.avenue.judges { reports_tired(mark, parade, judge) }
+  }
+
+  claim every judge in parade.avenue.judges {
+    marks_all_tired(result, parade, judge, parade.lineup.size)
+  }
 
   var marks = List<Mark>()
   for done, judge in parade.avenue.judges {
     invariant every mark in marks {
-      any earlier in parade.avenue.judges[..done] {
-        mark.fault is :flat(name, _) and name == earlier.name
-      }
+      any earlier in parade.avenue.judges[..done] { reports_tired(mark, parade, earlier) }
     }
 
     marks.append(flat_marks_of(parade, judge))
@@ -178,24 +193,37 @@ fn flat_marks(parade: Parade) -> List<Mark> {
 
 fn flat_marks_of(parade: Parade, judge: Judge) -> List<Mark> {
   proved require judge.position <= parade.avenue.length
-  claim every mark in result { mark.fault is :flat(name, _) and name == judge.name }
+  claim every mark in result { reports_tired(mark, parade, judge) }
   claim has_no_repeats(result)
+  claim marks_all_tired(result, parade, judge, parade.lineup.size)
 
   var marks = List<Mark>()
-  for place, group in parade.lineup {
+  for place in 0..parade.lineup.size {
     invariant every mark in marks { mark.place < place }
 
-    second = parade.arrival(place, judge.position)
-    if parade.seconds[second].marchers[place].energy >= lively_energy { continue }
-    marks.push(Mark {
-      fault: :flat(judge.name, group.name),
-      points: points_for_looking_flat,
-      second,
-      place,
-    })
+    if flat_mark(parade, judge, place) is some(mark) { marks.push(mark) }
   }
 
   marks
+}
+
+fn flat_mark(parade: Parade, judge: Judge, place: Size) -> Mark? {
+  proved require place < parade.lineup.size and judge.position <= parade.avenue.length
+  claim if result is some(mark) {
+    mark.place == place and reports_tired(mark, parade, judge)
+  } else {
+    every second in 0..parade.seconds.size { not goes_by_tired(parade, judge, place, second) }
+  }
+
+  second = parade.arrival(place, judge.position)
+  if parade.seconds[second].marchers[place].energy >= lively_energy { return none }
+
+  Mark {
+    fault: :flat(judge.name, parade.lineup[place].name),
+    points: points_for_looking_flat,
+    second,
+    place,
+  }
 }
 
 // A group that takes the story backward is marked as it enters the avenue.

@@ -46,6 +46,43 @@ spec fn marks_all_seen(marks: [Mark], parade: Parade, judge: Judge, groups: Int)
   }
 }
 
+// This is the first second at which the middle of the group at `place` has got as far as
+// `position`.
+spec fn comes_level(parade: Parade, place: Int, position: Int, second: Int) -> Bool {
+  0 <= place < parade.lineup.size
+    and 0 <= second < parade.seconds.size
+    and has_reached(parade.seconds[second], place, position)
+    and every column in parade.seconds[..second] { not has_reached(column, place, position) }
+}
+
+spec fn has_reached(column: Column, place: Int, position: Int) -> Bool {
+  column.marchers[place].front - column.marchers[place].length / 2 >= position
+}
+
+// The group comes level with the judge at this second, with under half of its energy.
+spec fn goes_by_tired(parade: Parade, judge: Judge, place: Int, second: Int) -> Bool {
+  comes_level(parade, place, judge.position, second)
+    and parade.seconds[second].marchers[place].energy < 5000
+}
+
+// The mark names this judge and a group that went by them tired, and costs two points.
+spec fn reports_tired(mark: Mark, parade: Parade, judge: Judge) -> Bool {
+  mark.fault is :flat(judge_name, group_name)
+    and goes_by_tired(parade, judge, mark.place, mark.second)
+    and judge_name == judge.name
+    and group_name == parade.lineup[mark.place].name
+    and mark.points == 2
+}
+
+// Each of the first `groups` groups that went by the judge tired has a mark from that judge.
+spec fn marks_all_tired(marks: [Mark], parade: Parade, judge: Judge, groups: Int) -> Bool {
+  every place in 0..groups {
+    if any second in 0..parade.seconds.size { goes_by_tired(parade, judge, place, second) } {
+      any mark in marks { mark.place == place and reports_tired(mark, parade, judge) }
+    }
+  }
+}
+
 // Among the first `groups` groups, no chapter comes anywhere after a later one.
 spec fn is_in_sequence(lineup: [Group], groups: Int) -> Bool {
   every later in 0..groups {
