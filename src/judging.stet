@@ -73,6 +73,18 @@ pub fn score_parade(parade: Parade) -> Scorecard uses nothing {
     marks_all_tired(result.marks, parade, judge, parade.lineup.size)
   }
 
+  // Each step back in the story is marked, and so is overtime, at just what they cost.
+  claim marks_all_setbacks(result.marks, parade, parade.lineup.size)
+  claim every mark in result.marks {
+    if mark.fault is :story(_, _) {
+      any from in 0..mark.place { reports_setback(mark, parade, from) }
+    }
+  }
+
+  claim every mark in result.marks {
+    if mark.fault is :late(_) { reports_overtime(mark, parade) }
+  }
+
   // Nothing is marked twice.
   claim has_no_repeats(result.marks)
 
@@ -228,7 +240,11 @@ fn flat_mark(parade: Parade, judge: Judge, place: Size) -> Mark? {
 
 // A group that takes the story backward is marked as it enters the avenue.
 fn story_marks(parade: Parade) -> List<Mark> {
-  claim every mark in result { mark.fault is :story(_, _) }
+  claim every mark in result {
+    any from in 0..mark.place { reports_setback(mark, parade, from) }
+  }
+
+  claim marks_all_setbacks(result, parade, parade.lineup.size)
   claim has_no_repeats(result)
   claim result.is_empty() == is_in_sequence(parade.lineup, parade.lineup.size)
 
@@ -256,6 +272,13 @@ pub fn story_setback(lineup: [Group], place: Size) -> Setback? {
   require place < lineup.size
   claim if result is not none { not is_in_sequence(lineup, place + 1) }
   claim if result is none and is_in_sequence(lineup, place) { is_in_sequence(lineup, place + 1) }
+  claim if result is some(setback) {
+    0 < setback.chapters == chapters_back(lineup, setback.from, place)
+  }
+
+  claim every from in 0..place {
+    if chapters_back(lineup, from, place) > 0 { result is some(setback) and setback.from == from }
+  }
 
   chapter = try lineup[place].chapter
   for from in reverse 0..place {
@@ -267,7 +290,7 @@ pub fn story_setback(lineup: [Group], place: Size) -> Setback? {
 }
 
 fn late_marks(parade: Parade) -> List<Mark> {
-  claim every mark in result { mark.fault is :late(_) }
+  claim every mark in result { reports_overtime(mark, parade) }
   claim result.size <= 1
   claim result.is_empty() == (parade.seconds.size - 1 <= parade.avenue.time_limit)
 

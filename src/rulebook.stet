@@ -94,6 +94,49 @@ spec fn is_in_sequence(lineup: [Group], groups: Int) -> Bool {
   }
 }
 
+// How many chapters the group at `place` goes back from the one at `from`. It's 0 or less unless
+// both tell a chapter, and no group between them does.
+spec fn chapters_back(lineup: [Group], from: Int, place: Int) -> Int {
+  if not (0 <= from < place < lineup.size) { return 0 }
+  if any between in from + 1..place { lineup[between].chapter is not none } { return 0 }
+  previous = lineup[from].chapter else return 0
+  chapter = lineup[place].chapter else return 0
+  previous - chapter
+}
+
+// The mark names two groups that take the story back, and costs four points for each chapter. It's
+// given as the second of them enters the avenue.
+spec fn reports_setback(mark: Mark, parade: Parade, from: Int) -> Bool {
+  mark.fault is :story(earlier, later)
+    and chapters_back(parade.lineup, from, mark.place) > 0
+    and earlier == parade.lineup[from].name
+    and later == parade.lineup[mark.place].name
+    and mark.points == 4 * chapters_back(parade.lineup, from, mark.place)
+    and comes_level(parade, mark.place, 0, mark.second)
+}
+
+// Each of the first `groups` groups that takes the story back has a mark for it.
+spec fn marks_all_setbacks(marks: [Mark], parade: Parade, groups: Int) -> Bool {
+  every place in 0..groups {
+    every from in 0..place {
+      if chapters_back(parade.lineup, from, place) > 0 {
+        any mark in marks { mark.place == place and reports_setback(mark, parade, from) }
+      }
+    }
+  }
+}
+
+// The mark gives the overtime, and costs a point for each ten seconds of it, or part of ten. It's
+// given as the last group finishes.
+spec fn reports_overtime(mark: Mark, parade: Parade) -> Bool {
+  mark.fault is :late(overtime)
+    and mark.second == parade.seconds.size - 1
+    and mark.place == parade.lineup.size - 1
+    and overtime == mark.second - parade.avenue.time_limit
+    and overtime > 0
+    and 10 * (mark.points - 1) < overtime <= 10 * mark.points
+}
+
 // Both marks are for the same thing, whatever moment or cost they give.
 spec fn is_repeat(mark: Mark, other: Mark) -> Bool {
   match mark.fault {
