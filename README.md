@@ -46,6 +46,8 @@ For any lineup and any avenue:
 - The story is marked if and only if its chapters are out of sequence, and the time if and only if
   the parade is late. Each step back in the story costs four points for each chapter, and overtime
   costs a point for each ten seconds or part of them.
+- The score is 100 less the points of the marks. Every mark costs something, so only a parade with
+  no marks scores 100.
 - Moving and undoing never lose or repeat a group. A change moves just one group, and there are at
   most three after each rehearsal, not counting those that were undone.
 
@@ -54,7 +56,7 @@ use no clock, random source or other input from outside.
 
 ## What's only tested
 - That each carnival can score 100.
-- Paces, stops and energy, and adding up the score.
+- Paces, stops and energy.
 - Everything on the screen, and the keys.
 
 ## The code

@@ -42,10 +42,32 @@ pub fn Mark.reason(self) -> Text {
 
 pub fn clock(seconds: Int) -> Text { "{seconds / 60}:{(seconds % 60).zero_pad(2)}" }
 
-// The marks are in the order that they were given.
-pub data Scorecard { marks: List<Mark> }
+// Only this module can write a mark on one.
+pub type Scorecard { pub readonly marks: List<Mark> }
+  // Every mark costs something, and they're in the order that they were given.
+  claim every mark in @marks { mark.points > 0 }
+  claim every later in 0..@marks.size {
+    every earlier in 0..later { @marks[earlier].second <= @marks[later].second }
+  }
 
-pub fn Scorecard.score(self) -> Int { perfect_score - @marks.sum(mark => mark.points) }
+pub fn Scorecard.score(self) -> Int {
+  claim result == 100 - @marks.sum(mark => mark.points)
+
+  // No fault earns points, and nothing but a mark loses them.
+  claim result <= 100 and (result == 100) == @marks.is_empty()
+
+  perfect_score - @marks.sum(mark => mark.points)
+}
+
+// The scorecard as it stood at this second of the parade.
+pub fn Scorecard.as_of(self, second: Size) -> Scorecard {
+  claim every mark in result.marks { mark.second <= second and @marks.has(mark) }
+  claim every mark in @marks {
+    if mark.second <= second { result.marks.has(mark) }
+  }
+
+  Scorecard { marks: @marks.filter(mark => mark.second <= second) }
+}
 
 pub fn score_parade(parade: Parade) -> Scorecard uses nothing {
   claim terminates
@@ -83,6 +105,11 @@ pub fn score_parade(parade: Parade) -> Scorecard uses nothing {
 
   claim every mark in result.marks {
     if mark.fault is :late(_) { reports_overtime(mark, parade) }
+  }
+
+  // Every mark has a moment that can be replayed, and a group to look at.
+  claim every mark in result.marks {
+    mark.second < parade.seconds.size and mark.place < parade.lineup.size
   }
 
   // Nothing is marked twice.

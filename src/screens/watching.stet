@@ -3,7 +3,7 @@ import extra/term_ui as ui
 import extra/tui { Frame }
 import ./chrome { bad, bold, faint, plain }
 import ./scene
-import /src/judging { Scorecard, clock }
+import /src/judging { clock }
 import /src/parade { Activity, Parade }
 import /src/play { Play }
 import /src/playback { Playback }
@@ -16,9 +16,7 @@ pub fn show(edit play: Play) {
   handle_events(edit play)
   shown = play.latest().parade
   playback = play.playback
-  so_far = Scorecard {
-    marks: play.latest().card.marks.filter(mark => mark.second <= playback.second),
-  }
+  so_far = play.latest().card.as_of(playback.second)
 
   chrome.title_bar(play.season.carnival.theme, play.latest_name())
   ui.canvas(
