@@ -50,9 +50,9 @@ For any lineup and any avenue:
   no marks scores 100.
 - Moving and undoing never lose or repeat a group. A change moves just one group, and there are at
   most three after each rehearsal, not counting those that were undone.
-
-The same order always gives the same parade and score. The compiler checks that marching and judging
-use no clock, random source or other input from outside.
+- Each rehearsal, and carnival night, is the parade of the lineup as it stood, with that parade's own
+  scorecard. Going out, moving and undoing leave the earlier ones as they were.
+- The same order always gives the same parade and marks, whatever came before it.
 
 ## What's only tested
 - That each carnival can score 100.

@@ -2,12 +2,22 @@
 // carnival night.
 import ./judging { Scorecard, score_parade }
 import ./parade { Parade, march }
-import ./school { Carnival, Group }
+import ./school { Avenue, Carnival, Group }
 
 pub const rehearsals = 3
 pub const changes_allowed = 3
 
-pub data Outing { parade: Parade, card: Scorecard }
+pub type Outing { pub readonly parade: Parade, pub readonly card: Scorecard }
+  // The parade is the one that its order gives, and the scorecard is that parade's own.
+  claim @parade == march(@parade.lineup, @parade.avenue)
+  claim @card == score_parade(@parade)
+
+fn Outing.new(lineup: [Group], avenue: Avenue) -> Outing {
+  claim result.parade.lineup == lineup and result.parade.avenue == avenue
+
+  parade = march(lineup, avenue)
+  Outing { card: score_parade(parade), parade }
+}
 
 pub type Season {
   pub readonly carnival: Carnival,
@@ -22,6 +32,12 @@ pub type Season {
   claim is_permutation(@lineup, @carnival.groups)
   claim every lineup in @earlier_lineups { is_permutation(lineup, @carnival.groups) }
 
+  // Every outing took all of this carnival's groups down this carnival's avenue.
+  claim every outing in @outings {
+    is_permutation(outing.parade.lineup, @carnival.groups)
+      and outing.parade.avenue == @carnival.avenue
+  }
+
   // After a rehearsal there are three changes at most, and none after the fourth parade.
   claim @outings.size <= 4
   claim if @outings.size > 0 { @earlier_lineups.size <= 3 }
@@ -31,6 +47,17 @@ pub type Season {
   claim if @outings.size > 0 {
     (@earlier_lineups.first() else @lineup) == @outings[@outings.size - 1].parade.lineup
   }
+
+  // The groups, the judges and the time limit never change.
+  claim every method { @carnival == old @carnival }
+
+// The same order gives the same parade and the same marks, whatever came before it.
+pub proof fn same_order_same_outing(a: Season, b: Season, first: Size, second: Size) {
+  require a.carnival == b.carnival and first < a.outings.size and second < b.outings.size
+  require a.outings[first].parade.lineup == b.outings[second].parade.lineup
+  claim a.outings[first].parade == b.outings[second].parade
+  claim a.outings[first].card == b.outings[second].card
+}
 
 pub fn Season.new(carnival: Carnival) -> Season { Season { carnival, lineup: carnival.groups } }
 
@@ -52,7 +79,7 @@ pub fn Season.can_change(self) -> Bool {
 pub fn Season.move(edit self, from: Size, to: Size) {
   require from < @lineup.size and to < @lineup.size
   require @can_change()
-  claim @lineup == moved(old @lineup, from, to)
+  claim @lineup == moved(old @lineup, from, to) and @outings == old @outings
   claim @earlier_lineups.size == (old @earlier_lineups).size + if from == to { 0 } else { 1 }
 
   if from == to { return }
@@ -76,6 +103,8 @@ pub fn moved(lineup: [Group], from: Size, to: Size) -> List<Group> {
 
 // Takes back the latest change since the last outing, if there is one.
 pub fn Season.undo(edit self) {
+  claim @outings == old @outings
+
   if @earlier_lineups.pop() is some(lineup) { @lineup = lineup }
 }
 
@@ -84,8 +113,11 @@ pub fn Season.go_out(edit self) {
   require not @is_over()
   claim @outings.size == (old @outings).size + 1 and @earlier_lineups.size == 0
 
-  parade = march(@lineup, @carnival.avenue)
-  @outings.push(Frozen.of(Outing { card: score_parade(parade), parade }))
+  // The lineup goes out as it stands, and the earlier outings stay as they were.
+  claim @outings[@outings.size - 1].parade.lineup == old @lineup and @lineup == old @lineup
+  claim @outings[..@outings.size - 1] == old @outings
+
+  @outings.push(Frozen.of(Outing(@lineup, @carnival.avenue)))
   @earlier_lineups.clear()
 }
 
