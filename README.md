@@ -48,8 +48,9 @@ For any lineup and any avenue:
   costs a point for each ten seconds or part of them.
 - The score is 100 less the points of the marks. Every mark costs something, so only a parade with
   no marks scores 100.
-- Moving and undoing never lose or repeat a group. A change moves just one group, and there are at
-  most three after each rehearsal, not counting those that were undone.
+- Moving and undoing never lose or repeat a group. A change moves just one group, and the season
+  allows exactly three after each rehearsal. Undo restores the order before the latest change, and
+  gives that change back.
 - Each rehearsal, and carnival night, is the parade of the lineup as it stood, with that parade's own
   scorecard. Going out, moving and undoing leave the earlier ones as they were.
 - The same order always gives the same parade and marks, whatever came before it.

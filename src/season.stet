@@ -48,8 +48,22 @@ pub type Season {
     (@earlier_lineups.first() else @lineup) == @outings[@outings.size - 1].parade.lineup
   }
 
+  // Each change that's counted moved just one group.
+  claim every change, before in @earlier_lineups {
+    is_one_move_apart(before, @earlier_lineups.get(change + 1) else @lineup)
+  }
+
   // The groups, the judges and the time limit never change.
   claim every method { @carnival == old @carnival }
+
+// But for one group, they're in the same order.
+spec fn is_one_move_apart(before: [Group], after: [Group]) -> Bool {
+  any from in 0..before.size {
+    any to in 0..after.size {
+      before[..from] + before[from + 1..] == after[..to] + after[to + 1..]
+    }
+  }
+}
 
 // The same order gives the same parade and the same marks, whatever came before it.
 pub proof fn same_order_same_outing(a: Season, b: Season, first: Size, second: Size) {
@@ -61,10 +75,19 @@ pub proof fn same_order_same_outing(a: Season, b: Season, first: Size, second: S
 
 pub fn Season.new(carnival: Carnival) -> Season { Season { carnival, lineup: carnival.groups } }
 
-pub fn Season.is_over(self) -> Bool { @outings.size > rehearsals }
+pub fn Season.is_over(self) -> Bool {
+  claim result == (@outings.size == 4)
+
+  @outings.size > rehearsals
+}
 
 // It's none before the first rehearsal, when changes are free.
 pub fn Season.changes_left(self) -> Int? {
+  claim (result is none) == (@outings.size == 0)
+  claim if result is some(left) {
+    left == if @outings.size == 4 { 0 } else { 3 - @earlier_lineups.size }
+  }
+
   if @outings.is_empty() { return none }
   if @is_over() { 0 } else { changes_allowed - @earlier_lineups.size }
 }
@@ -80,7 +103,8 @@ pub fn Season.move(edit self, from: Size, to: Size) {
   require from < @lineup.size and to < @lineup.size
   require @can_change()
   claim @lineup == moved(old @lineup, from, to) and @outings == old @outings
-  claim @earlier_lineups.size == (old @earlier_lineups).size + if from == to { 0 } else { 1 }
+  claim @earlier_lineups
+    == if from == to { old @earlier_lineups } else { old @earlier_lineups + [old @lineup] }
 
   if from == to { return }
   @earlier_lineups.push(@lineup)
@@ -104,6 +128,11 @@ pub fn moved(lineup: [Group], from: Size, to: Size) -> List<Group> {
 // Takes back the latest change since the last outing, if there is one.
 pub fn Season.undo(edit self) {
   claim @outings == old @outings
+  claim if (old @earlier_lineups).is_empty() {
+    @earlier_lineups.is_empty() and @lineup == old @lineup
+  } else {
+    @earlier_lineups + [@lineup] == old @earlier_lineups
+  }
 
   if @earlier_lineups.pop() is some(lineup) { @lineup = lineup }
 }
@@ -124,6 +153,7 @@ pub fn Season.go_out(edit self) {
 // Begins another year from the same lineup, with all of its rehearsals to come.
 pub fn Season.start_again(edit self) {
   require @is_over()
+  claim @outings.is_empty() and @lineup == old @lineup
 
   @outings.clear()
 }
