@@ -35,8 +35,10 @@ It needs a UTF-8 terminal of at least 80 columns by 24 rows. It reads and writes
 ## What's proved
 For any lineup and any avenue:
 - Every parade ends. Its groups can't hold each other up forever.
-- No two groups ever overlap or change places, and none walks backward. The clock stops at the
-  first second when every group is over the line.
+- No two groups ever come within a meter of each other or change places, and none walks backward.
+  The clock stops at the first second when every group is over the line.
+- Dancers on the avenue lose energy while the drummers are over 30 m away, and get it back while
+  they're nearer. Nobody else tires.
 - Every mark for a gap names two neighboring groups and a judge who had that gap in sight. It gives
   the widest that the judge saw it, and costs a point for each meter too many, up to ten. Every
   gap that's too wide for a judge who sees it gets such a mark.
@@ -57,7 +59,7 @@ For any lineup and any avenue:
 
 ## What's only tested
 - That each carnival can score 100.
-- Paces, stops and energy.
+- Paces and stops, and how fast energy is lost or regained.
 - Everything on the screen, and the keys.
 
 ## The code

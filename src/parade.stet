@@ -38,8 +38,10 @@ pub fn Marcher.middle(self) -> Int { @front - @length / 2 }
 
 // Where everyone is at one second.
 pub type Column { pub readonly marchers: List<Marcher> }
-  // Each group is wholly behind the one before it.
-  claim every place in 1..@marchers.size { @marchers[place].front < @marchers[place - 1].back() }
+  // Each group is wholly behind the one before it, by a meter at least.
+  claim every place in 1..@marchers.size {
+    @marchers[place].front + 100 <= @marchers[place - 1].front - @marchers[place - 1].length
+  }
 
 // The column has the lineup's groups, in its order and at their full lengths.
 pub spec fn Column.is_of(self, lineup: [Group]) -> Bool {
@@ -50,6 +52,30 @@ pub spec fn Column.is_of(self, lineup: [Group]) -> Bool {
 spec fn Column.is_no_farther_than(self, later: Column) -> Bool {
   @marchers.size == later.marchers.size
     and every place in 0..@marchers.size { @marchers[place].front <= later.marchers[place].front }
+}
+
+// The group at `source` is drummers, and some of it is within 30 meters of the group at `place`.
+spec fn Column.hears(self, lineup: [Group], place: Int, source: Int) -> Bool {
+  (listener, drummers) = (@marchers[place], @marchers[source])
+  lineup[source].kind is :drummers
+    and drummers.front - drummers.length - 3000 <= listener.front
+    and listener.front - listener.length - 3000 <= drummers.front
+}
+
+// Dancers who have entered the avenue lose energy in a second when they can't hear the drums, and
+// get some back in a second when they can. Nobody else's energy changes.
+spec fn Column.tires_fairly(self, lineup: [Group], place: Int, later: Energy) -> Bool {
+  energy = @marchers[place].energy
+  can_tire = lineup[place].kind is :wing | :performers
+    and @marchers[place].front > 0
+    and any group in lineup { group.kind is :drummers }
+  if not can_tire {
+    later == energy
+  } else if any source in 0..lineup.size { @hears(lineup, place, source) } {
+    later > energy or later == 10_000
+  } else {
+    later < energy or later == 0
+  }
 }
 
 // No two groups ever share a spot, even if they aren't neighbors.
@@ -68,6 +94,12 @@ pub fn Column.gap_before(self, place: Int) -> Int {
 
 // How far the group at `place` is from the nearest drummers, or none if the lineup has none.
 pub fn Column.distance_to_drums(self, lineup: [Group], place: Int) -> Int? {
+  claim if @is_of(lineup) and 0 <= place < lineup.size {
+    (result is not none) == lineup.any(group => group.kind is :drummers)
+      and (result is some(distance) and distance <= 3000)
+        == any source in 0..lineup.size { @hears(lineup, place, source) }
+  }
+
   listener = @marchers[place]
   var nearest: Int? = none
   for source, marcher in @marchers {
@@ -119,9 +151,24 @@ pub fn march(lineup: [Group], avenue: Avenue) -> Parade uses nothing {
     result.seconds[second - 1].is_no_farther_than(result.seconds[second])
   }
 
+  // Everyone starts fresh, and only dancers who are far from the drums tire.
+  claim every marcher in result.seconds[0].marchers { marcher.energy == 10_000 }
+  claim every second in 1..result.seconds.size {
+    every place, marcher in result.seconds[second].marchers {
+      result.seconds[second - 1].tires_fairly(lineup, place, marcher.energy)
+    }
+  }
+
   var seconds = List<Column>(), column = line_up(lineup)
   while column.marchers.any(marcher => marcher.back() < avenue.length) {
     invariant if seconds.size > 0 { seconds[seconds.size - 1].is_no_farther_than(column) }
+    invariant if seconds.size > 0 {
+      every place, marcher in column.marchers {
+        seconds[seconds.size - 1].tires_fairly(lineup, place, marcher.energy)
+      }
+    }
+
+    invariant every marcher in (seconds.first() else column).marchers { marcher.energy == 10_000 }
     decreases column.work_left(lineup, avenue)
 
     next = column.after_a_second(lineup, avenue)
@@ -137,6 +184,7 @@ pub fn march(lineup: [Group], avenue: Avenue) -> Parade uses nothing {
 // The column as it waits behind the starting line.
 pub fn line_up(lineup: [Group]) -> Column {
   claim result.is_of(lineup)
+  claim every marcher in result.marchers { marcher.energy == 10_000 }
 
   var marchers = List<Marcher>()
   for group in lineup {
@@ -151,12 +199,14 @@ pub fn line_up(lineup: [Group]) -> Column {
 fn Column.after_a_second(self, lineup: [Group], avenue: Avenue) -> Column {
   proved require @is_of(lineup)
   claim result.is_of(lineup) and @is_no_farther_than(result)
+  claim every place, marcher in result.marchers { @tires_fairly(lineup, place, marcher.energy) }
   claim every place in 0..@marchers.size {
     @keeps_going(place, result.marchers[place], lineup, avenue)
   }
 
   var marchers = List<Marcher>()
   for place, marcher in @marchers {
+    invariant every done in 0..place { @tires_fairly(lineup, done, marchers[done].energy) }
     invariant every done in 0..place { @keeps_going(done, marchers[done], lineup, avenue) }
     invariant every done in 0..place {
       marchers[done].length == @marchers[done].length
@@ -191,7 +241,7 @@ data Step { stride: Size, activity: Activity }
 
 // `room` is the distance to the group ahead, or none for the leader, who sets the pace.
 fn choose_step(group: Group, energy: Energy, room: Int?, gap_behind: Int) -> Step {
-  claim if room is some(gap) and gap > 0 { result.stride < gap }
+  claim if room is some(gap) and gap >= tightest_gap { result.stride <= gap - tightest_gap }
 
   // Only a group that's close behind another, or is sharing a gap, ever stands still.
   claim if (room is none or room is some(gap) and gap > usual_gap) and gap_behind <= usual_gap {
