@@ -197,6 +197,11 @@ fn gap_mark(parade: Parade, judge: Judge, place: Size) -> Mark? {
 }
 
 pub fn sees_fault(column: Column, judge: Judge, place: Size) -> Bool {
+  require 1 <= place < column.marchers.size
+
+  // The judges on the screen object to just the gaps that they mark.
+  claim result == objects(judge, column, place)
+
   meters_seen(column, judge, place) > judge.tolerance
 }
 

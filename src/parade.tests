@@ -1,3 +1,4 @@
+import ./school { Judge }
 import ./samples {
   Sketches, avenue, avenue_of_two_judges, drummers, float, lineup_of, performers, wing,
 }
@@ -37,6 +38,41 @@ test "a float rolls away from a performance, but dancers share the gap" {
   behind_wing = march([wing("A"), wing("B"), performers("C", 30)], avenue())
   expect behind_wing.widest_gap_before(1) / 100 == 12
   expect behind_wing.widest_gap_before(2) / 100 == 12
+}
+
+test "performers share a gap as other dancers do, and drummers don't" {
+  expect choose_step(performers("A", 10), full_energy, 1000, 990).stride == 10
+  expect choose_step(drummers(), full_energy, 1000, 990).stride == 85
+}
+
+// The next step of a fresh wing in light costumes, which strolls at 54 and hurries at 85.
+fn step_with(room: Int?, gap_behind: Int) -> (Int, Activity) {
+  step = choose_step(wing("A"), full_energy, room, gap_behind)
+  (step.stride, step.activity)
+}
+
+test step_with {
+  none, 5000 => (54, :marching)  // The leader never waits.
+  454, 400   => (54, :marching)
+  1000, 400  => (85, :hurrying)
+  400, 400   => (15, :held_up)
+  105, 400   => (5, :held_up)
+  100, 400   => (0, :held_up)
+  1000, 1000 => (0, :holding_back)
+  1039, 1000 => (39, :holding_back)
+  1040, 1000 => (40, :marching)
+}
+
+test "dancers with no energy left make four fifths of their pace" {
+  expect choose_step(wing("A", :medium), 0, none, 0).stride == 40
+  expect choose_step(wing("A", :medium), 0, 1000, 0).stride == 56
+}
+
+test "performers whose step ends just level with a judge lose no more time than others" {
+  // Their middle starts 5 meters behind the line, so a hundred steps bring it to 49 meters.
+  judges = [Judge { name: "Ana", position: each(4899, 4900), tolerance: 10 }]
+  parade = march([performers("A", 20)], Avenue { ..avenue(), judges })
+  expect parade.seconds.find_where(column => column.marchers[0].activity is :performing) == 101
 }
 
 test "a heavy group is slower than a light one to catch up after a performance" {
