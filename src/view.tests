@@ -1,5 +1,8 @@
 // A Session runs the view with no terminal.
 import ./carnivals
+import ./judging { clock, score_parade }
+import ./parade { march }
+import ./school { Carnival, Group }
 
 const up = "\x1b[A"
 const down = "\x1b[B"
@@ -358,4 +361,189 @@ test "all of a carnival's own text is shown whole at 80 by 24" {
 
   screen = player.press("g")
   for judge in carnival.avenue.judges { expect screen.contains("▾ {judge.name}") }
+}
+
+// Every carnival has at least six groups.
+type Place = Int where 0 <= it < 6
+
+type Action =
+  | move(from: Place, to: Place)
+  | change_mind(from: Place, to: Place)
+  | undo
+  | go_out
+  | look_at_marks
+
+type Actions = List<Action> where it.size <= 30
+
+// A season as NOTES.md and the help describe it, with none of Season's or Play's code.
+type Model {
+  carnival: Carnival,
+  lineup: List<Group>,
+  before_changes: List<List<Group>> = [],
+  went_out: List<List<Group>> = [],
+  night_scores: List<Int> = [],
+}
+
+fn Model.score_of(self, lineup: [Group]) -> Int {
+  100 - score_parade(march(lineup, @carnival.avenue)).marks.sum(mark => mark.points)
+}
+
+fn squeezed(line: Str) -> Text { line.words().list().join(" ") }
+
+fn Model.expect_scorecard(self, screen: Str) {
+  parade = march(@went_out[@went_out.size - 1], @carnival.avenue)
+  marks = score_parade(parade).marks
+  scores = @went_out.map(lineup => "{@score_of(lineup)}")
+  score = scores[scores.size - 1]
+  lines = screen.lines().map(line => squeezed(line))
+
+  times = "in {clock(parade.seconds.size - 1)}, with {clock(@carnival.avenue.time_limit)} allowed"
+  history = if scores.size > 1 { " " + scores.join(" → ") } else { "" }
+  expect lines[2] == "{score} points {times}{history}"
+
+  lost = [
+    marks.filter(mark => mark.fault is :gap(_)),
+    marks.filter(mark => mark.fault is :flat(_, _)),
+    marks.filter(mark => mark.fault is :story(_, _)),
+    marks.filter(mark => mark.fault is :late(_)),
+  ].map(kind => if kind.is_empty() { "✓" } else { "-{kind.sum(mark => mark.points)}" })
+  expect lines[3] == "Gaps {lost[0]} Energy {lost[1]} Story {lost[2]} Time {lost[3]}"
+  expect lines.any(line => line.ends_with(". Unidos do Vaga-Lume {score}")) == (scores.size == 4)
+
+  // The first page has room for nine marks, even on carnival night.
+  for mark in marks.first_items(9) {
+    expect lines.has("{clock(mark.second)} -{mark.points} {mark.reason()}")
+  }
+}
+
+fn Model.expect_lineup(self, screen: Str) {
+  lines = screen.lines()
+  for place, group in @lineup { expect lines[3 + place].contains(" {group.name} ") }
+
+  notice = match @before_changes.size {
+    _ if @went_out.is_empty() => "Move as many groups as you like."
+    0 => "3 changes left."
+    1 => "2 changes left."
+    2 => "1 change left."
+    else => "No changes left."
+  }
+
+  expect lines[1].trim().starts_with(notice)
+}
+
+fn Model.expect_menu(self, screen: Str) {
+  best = match @night_scores.max() {
+    none => ""
+    some(score) if score >= 95 => " best {score} ★"
+    some(score) => " best {score}"
+  }
+
+  expect squeezed(line_with(screen, "▸")) == "▸ {@carnival.theme} {@lineup.size} groups{best}"
+}
+
+// Tries to pick up the group at `from`, and takes the cursor to `to`.
+fn Player.carry(edit self, from: Place, to: Place) {
+  cursor = @app.plays[@app.selected].cursor
+  _ = @press(up.repeat(cursor) + down.repeat(from) + " ")
+  _ = @press(up.repeat(from) + down.repeat(to))
+}
+
+// Does the same thing in the game and in the model. Each action ends on the lineup screen.
+fn act(edit player: Player, edit model: Model, action: Action) {
+  can_change = model.went_out.is_empty() or model.before_changes.size < 3
+  match action {
+    :move(from, to) => {
+      player.carry(from, to)
+      _ = player.press(" ")
+      if can_change and from != to {
+        model.before_changes.push(model.lineup)
+        group = model.lineup.remove(from)
+        model.lineup.insert(to, group)
+      }
+    }
+    :change_mind(from, to) => {
+      player.carry(from, to)
+      if can_change { _ = player.press("ugs") }  // These do nothing while a group is in the air.
+      _ = player.press(escape)
+    }
+    :undo => {
+      _ = player.press("u")
+      if model.before_changes.pop() is some(lineup) { model.lineup = lineup }
+    }
+    :go_out => {
+      model.went_out.push(model.lineup)
+      model.before_changes.clear()
+      model.expect_scorecard(player.go_out())
+
+      // Leave the last mark chosen, since the next scorecard may be shorter.
+      _ = player.press(up + enter)
+      if model.went_out.size == 4 {
+        model.night_scores.push(model.score_of(model.lineup))
+        model.went_out.clear()
+      }
+    }
+    :look_at_marks => {
+      screen = player.press("s")
+      if not model.went_out.is_empty() {
+        expect screen.contains("{model.score_of(model.went_out[model.went_out.size - 1])} points")
+        _ = player.press(enter)
+      }
+    }
+  }
+}
+
+// Returns the score of each carnival night.
+fn check_against_model(index: Size, actions: [Action]) -> List<Int> {
+  carnival = carnivals.all[index]
+  var player = Player.new(), model = Model { carnival, lineup: carnival.groups }
+  _ = player.press(down.repeat(index) + enter)
+  for action in actions {
+    act(edit player, edit model, action)
+    model.expect_menu(player.press("m"))
+    model.expect_lineup(player.press(enter))
+  }
+
+  model.night_scores
+}
+
+test "the screens agree with a plain model of a season" (carnival: u8, actions: Actions) {
+  _ = check_against_model(carnival % carnivals.all.size, actions)
+}
+
+// Generated actions seldom get as far as a second carnival night, or win one.
+test "the screens agree with the model through a lost year, a won year and a worse one" {
+  rehearsals = List.filled(3, Action.go_out)
+  too_many = List.filled(4, Action.move(1, 3))
+  lost: List<Action> = [:look_at_marks, :go_out]
+    + too_many
+    + [:change_mind(0, 2), :undo]
+    + [:look_at_marks, :undo, :undo, :undo]
+    + rehearsals
+  won: List<Action> = rehearsals + [:move(0, 5), :change_mind(4, 1), :move(2, 3), :go_out]
+  worse: List<Action> = rehearsals + [:move(5, 0), :go_out]
+  nights = check_against_model(0, lost + won + worse)
+  expect nights.size == 3 and nights[0] == 63 and nights[1] == 100 and nights[2] < 95
+}
+
+test "a perfect scorecard has no mark to choose or to show" {
+  var player = Player.new()
+  _ = player.press(enter + solve_river)
+  card = player.go_out()
+  expect card.contains("The judges found nothing to mark.")
+  expect player.press("{down} {up} ") == card
+}
+
+test "r replays the parade from its start, and spends no rehearsal" {
+  var player = Player.new()
+  start = player.press(enter + "g")
+  card = player.press(right + enter)
+  expect player.press("r") == start
+  expect player.press(enter) == card
+}
+
+test "following a group shows its gap, its energy and how far it is from the drums" {
+  var player = Player.new()
+  screen = player.press(enter + "g" + down + down)
+  expect line_with(screen, "Raindrops:").trim()
+    == "Raindrops: keeping step, 4 m gap ahead, energy 100%, drums 56 m"
 }
