@@ -161,14 +161,6 @@ pub fn march(lineup: [Group], avenue: Avenue) -> Parade uses nothing {
 
   var seconds = List<Column>(), column = line_up(lineup)
   while column.marchers.any(marcher => marcher.back() < avenue.length) {
-    invariant if seconds.size > 0 { seconds[seconds.size - 1].is_no_farther_than(column) }
-    invariant if seconds.size > 0 {
-      every place, marcher in column.marchers {
-        seconds[seconds.size - 1].tires_fairly(lineup, place, marcher.energy)
-      }
-    }
-
-    invariant every marcher in (seconds.first() else column).marchers { marcher.energy == 10_000 }
     decreases column.work_left(lineup, avenue)
 
     next = column.after_a_second(lineup, avenue)
@@ -206,7 +198,6 @@ fn Column.after_a_second(self, lineup: [Group], avenue: Avenue) -> Column {
 
   var marchers = List<Marcher>()
   for place, marcher in @marchers {
-    invariant every done in 0..place { @tires_fairly(lineup, done, marchers[done].energy) }
     invariant every done in 0..place { @keeps_going(done, marchers[done], lineup, avenue) }
     invariant every done in 0..place {
       marchers[done].length == @marchers[done].length

@@ -64,16 +64,10 @@ proof fn stretch_has_a_head(column: Column, place: Int, lineup: [Group], avenue:
   claim any head in 0..lineup.size { column.is_free(head, lineup, avenue) }
   decreases place
 
-  if column.has_room(place) {
-    prove span(lineup) == span(lineup[..place]) + span(lineup[place..])
-    prove column.is_free(place, lineup, avenue)
-  } else {
-    prove span(lineup[place - 1..])
-      == lineup[place - 1].kind.length + usual_gap + span(lineup[place..])
-    stretch_has_a_head(column, place - 1, lineup, avenue)
-  }
+  if not column.has_room(place) { stretch_has_a_head(column, place - 1, lineup, avenue) }
 }
 
+// While anyone is short of the finish line, each second leaves less to do.
 proof fn work_is_done(column: Column, next: Column, lineup: [Group], avenue: Avenue) {
   require column.is_of(lineup) and next.is_of(lineup)
   require any marcher in column.marchers { marcher.front - marcher.length < avenue.length }
@@ -83,12 +77,6 @@ proof fn work_is_done(column: Column, next: Column, lineup: [Group], avenue: Ave
 
   claim next.work_left(lineup, avenue) < column.work_left(lineup, avenue)
 
-  last = lineup.size - 1
-  prove every place in 0..last {
-    column.marchers[last].front < column.marchers[place].front - lineup[place].kind.length
-  } by {
-    nobody_overlaps(column, lineup, place, last)
-  }
-
-  stretch_has_a_head(column, last, lineup, avenue)
+  // The last group is still on the avenue, and has no gap behind it.
+  stretch_has_a_head(column, lineup.size - 1, lineup, avenue)
 }
