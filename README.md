@@ -33,23 +33,31 @@ It needs a UTF-8 terminal of at least 80 columns by 24 rows. It reads and writes
 | Scorecard | `↑ ↓` choose a mark, Space shows the moment that it was given, `r` replays, Enter goes on |
 
 ## What's proved
-For any lineup and any avenue:
-- Every parade ends. Its groups can't hold each other up forever.
+These hold for any lineup and any avenue.
+
+The parade:
+- Every parade ends, since its groups can't hold each other up forever. The clock stops at the first
+  second when every group is over the line.
 - No two groups ever come within a meter of each other or change places, and none walks backward.
-  The clock stops at the first second when every group is over the line.
 - Dancers on the avenue lose energy while the drummers are over 30 m away, and get it back while
   they're nearer. Nobody else tires.
+
+The score:
 - Every mark for a gap names two neighboring groups and a judge who had that gap in sight. It gives
-  the widest that the judge saw it, and costs a point for each meter too many, up to ten. Every
-  gap that's too wide for a judge who sees it gets such a mark.
+  the widest that the judge saw it, and costs a point for each meter too many, up to ten. Every gap
+  that's too wide for a judge who sees it gets such a mark.
 - A judge marks a group as tired, for two points, if and only if it has under half of its energy as
   it comes level with them.
-- Nothing is marked twice. A judge marks a pair of groups, or a tired group, once at most.
-- The story is marked if and only if its chapters are out of sequence, and the time if and only if
-  the parade is late. Each step back in the story costs four points for each chapter, and overtime
-  costs a point for each ten seconds or part of them.
+- The story is marked if and only if its chapters are out of sequence. Each step back costs four
+  points for each chapter.
+- The time is marked if and only if the parade is late, at a point for each ten seconds or part of
+  them.
+- Nothing is marked twice: not a pair of groups or a tired group by one judge, nor a step back in the
+  story, nor the time.
 - The score is 100 less the points of the marks. Every mark costs something, so only a parade with
   no marks scores 100.
+
+The season:
 - Moving and undoing never lose or repeat a group. A change moves just one group, and the season
   allows exactly three after each rehearsal. Undo restores the order before the latest change, and
   gives that change back.
@@ -57,10 +65,26 @@ For any lineup and any avenue:
   scorecard. Going out, moving and undoing leave the earlier ones as they were.
 - The same order always gives the same parade and marks, whatever came before it.
 
+### Where the proofs stop
+They're about the parade, the scorecard and the season as the program keeps them, and not about how
+those are drawn. They don't say how soon a parade ends. Nor do they rule out a panic, such as an
+overflow on an absurdly long avenue, which would count as an end.
+
+## What's checked as it runs
+- Sums and indexes are in range, wherever the compiler couldn't prove it.
+- An avenue's judges are in order, between the start and the finish, and have different names. Only
+  performers have a pause. The four carnivals are checked for these when the program is built.
+- The screens don't ask the season for a fourth change or a fifth parade.
+
 ## What's only tested
 - That each carnival can score 100.
+- That a parade is marched and scored with no panic, and lasts under half an hour: for all 720 orders
+  of the first carnival, and for shuffles of the others.
 - Paces and stops, and how fast energy is lost or regained.
-- Everything on the screen, and the keys.
+- The keys, and everything on the screen. The order, the changes left, the scorecard, our score in
+  the standings and the best score are compared with a plain model of a season.
+- That the text fits in 80 columns by 24 rows: each screen of one season of each carnival, all of a
+  carnival's own text, and every mark that it could give. The street is wider, and scrolls.
 
 ## The code
 In src/, parade.stet marches a lineup, judging.stet scores it, and season.stet counts rehearsals and
