@@ -65,6 +65,8 @@ spec fn Column.hears(self, lineup: [Group], place: Int, source: Int) -> Bool {
 // Dancers who have entered the avenue lose energy in a second when they can't hear the drums, and
 // get some back in a second when they can. Nobody else's energy changes.
 spec fn Column.tires_fairly(self, lineup: [Group], place: Int, later: Energy) -> Bool {
+  if not (0 <= place < lineup.size == @marchers.size) { return false }
+
   energy = @marchers[place].energy
   can_tire = lineup[place].kind is :wing | :performers
     and @marchers[place].front > 0
