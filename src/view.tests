@@ -248,6 +248,16 @@ test "the moment of a gap shows both of its groups, and the judge objecting" {
   }
 }
 
+test "the moment of a mark at the tail of a long column shows the judge who gave it" {
+  var player = Player.new()
+  _ = player.press(down + enter)
+  _ = player.go_out()
+  screen = player.press(down + down + " ")
+  expect screen.contains("6:50 of 15:15  paused")
+  expect screen.contains("Dona Célia saw 16 m between Full Moon and Alley Cats")
+  expect screen.lines()[2].contains("Dona Célia")
+}
+
 test "the whole of the help fits, and the parade waits for it" {
   var player = Player.new()
   _ = player.press(enter + "g")
