@@ -1,7 +1,9 @@
 // A Session runs the view with no terminal.
+import random
 import ./carnivals
-import ./judging { clock, score_parade }
+import ./judging { Mark, clock, score_parade }
 import ./parade { march }
+import ./play { Play }
 import ./school { Carnival, Group }
 
 const up = "\x1b[A"
@@ -231,21 +233,52 @@ test "each carnival's parade can be drawn from start to finish, on a small scree
   expect player.screen().contains("finish")
 }
 
-test "the moment of a gap shows both of its groups, and the judge objecting" {
-  var player = Player.new()
-  _ = player.press(down.repeat(each(0..carnivals.all.size)) + enter)
-  _ = player.go_out()
-  outing = copy player.app.plays[player.app.selected].latest()
-  for mark in outing.card.marks {
-    screen = player.press(" ")
-    if mark.fault is :gap(_) {
-      tags = screen.lines()[10]
-      expect tags.contains(outing.parade.lineup[mark.place - 1].look.tag)
-      expect tags.contains(outing.parade.lineup[mark.place].look.tag) and screen.contains("A gap!")
-    }
+// The street has to picture each group that the mark names. It has to show the name of the judge
+// who gave it too, and for a gap, that judge's objection under their name.
+fn expect_moment(screen: Str, lineup: [Group], mark: Mark) {
+  lines = screen.lines()
+  (judges, remarks, tags) = (lines[2], lines[3], lines[10])
+  expect screen.contains(mark.reason())
+  for group in lineup.filter(group => mark.reason().contains(group.name)) {
+    expect tags.contains(group.look.tag)
+  }
 
+  if mark.fault is :flat(judge, _) { expect judges.contains(judge) }
+  if mark.fault is :gap(gap) {
+    expect judges.contains(gap.judge)
+    from = judges.cut_text(gap.judge).0.char_count()
+    under_name = remarks.char_list()[from..].first_items(gap.judge.char_count())
+    expect under_name.map(char => "{char}").join("").trim() == "A gap!"
+  }
+}
+
+// Rehearses the carnival as its groups are listed, and goes to the moment of each mark.
+fn check_moments(carnival: Carnival, columns: Int) {
+  var player = Player.new((columns, 24))
+  player.app.plays[0] = Play.new(carnival)
+  _ = player.press(enter)
+  _ = player.go_out()
+  for mark in copy player.app.plays[0].latest().card.marks {
+    expect_moment(player.press(" "), carnival.groups, mark)
     _ = player.press(enter + down)
   }
+}
+
+test "in each starting order, the moment of a mark shows its groups and its judge" {
+  check_moments(carnivals.all[each(0..carnivals.all.size)], 80)
+}
+
+// The narrowest windows are the hardest to fit it all in.
+type Columns = Int where 80 <= it <= 90
+
+test "in any order, the moment of a mark shows its groups and its judge" (
+  index: u8,
+  seed: u32,
+  columns: Columns,
+) {
+  var carnival = copy carnivals.all[index % carnivals.all.size], rng = random.new(seed)
+  rng.shuffle(edit carnival.groups)
+  check_moments(carnival, columns)
 }
 
 test "the moment of a mark at the tail of a long column shows the judge who gave it" {
