@@ -26,6 +26,9 @@ const red: u8 = 203
 
 const seconds_in_a_beat = 6
 
+// A judge's box covers all that they can see, so it ends within this far of whatever they mark.
+const box_length = 2 * judging.sight
+
 fn lit(color: u8) -> Style {
   Style { color: :numbered(color), background: :numbered(night) }
 }
@@ -36,16 +39,18 @@ data Camera { left: Int }
 fn Camera.column_of(self, position: Int) -> Int { (position - @left).floor_div(cell) }
 
 // Centers the parade if it fits. If not, this pans from its head to its tail as `progress` goes
-// from 0 to 1000, which is the order in which they meet the judges. Either way `focus` is in view,
-// and if there's room, so is the group ahead of it.
-fn aim(columns: Int, column: Column, progress: Int, focus: Size?) -> Camera {
+// from 0 to 1000, which is the order in which they meet the judges. Either way `focus` is in view.
+// If there's room, so are the group ahead of it, and `margin` on each side of the gap between them.
+fn aim(columns: Int, column: Column, progress: Int, focus: Size?, margin: Int) -> Camera {
   width = (columns - 2) * cell
   head = column.marchers[0].front
   overflow = head - column.marchers[column.marchers.size - 1].back() - width
   var left = head - width - if overflow <= 0 { overflow / 2 } else { overflow * progress / 1000 }
   if focus is some(place) {
-    ahead = column.marchers[max(place - 1, 0)]
-    left = min(max(left, ahead.front - width), column.marchers[place].back())
+    (followed, ahead) = (column.marchers[place], column.marchers[max(place - 1, 0)])
+    from = min(followed.back(), followed.front - margin)
+    to = max(ahead.front, ahead.back() + margin)
+    left = min(max(left, to - width), from)
   }
 
   Camera { left: left - cell }
@@ -54,7 +59,7 @@ fn aim(columns: Int, column: Column, progress: Int, focus: Size?) -> Camera {
 // The groups as they wait to enter, with a line to show how far the drums carry.
 pub fn draw_waiting(edit frame: Frame, lineup: [Group], focus: Size?) {
   column = parade.line_up(lineup)
-  camera = aim(frame.columns, column, 0, focus)
+  camera = aim(frame.columns, column, 0, focus, margin: 0)
   darken(edit frame)
   for place, group in lineup {
     draw_group(edit frame, 0, camera, group, column.marchers[place], true, focus == place)
@@ -67,7 +72,7 @@ pub fn draw_waiting(edit frame: Frame, lineup: [Group], focus: Size?) {
 // One second of a parade: the stands, the street and the curb.
 pub fn draw_parade(edit frame: Frame, shown: Parade, second: Size, focus: Size?) {
   column = shown.seconds[second]
-  camera = aim(frame.columns, column, 1000 * second / shown.duration(), focus)
+  camera = aim(frame.columns, column, 1000 * second / shown.duration(), focus, margin: box_length)
   is_upbeat = second / seconds_in_a_beat % 2 == 0
   darken(edit frame)
   draw_crowd(edit frame, camera, is_upbeat)
@@ -124,7 +129,7 @@ fn draw_judge(edit frame: Frame, camera: Camera, judge: Judge, column: Column) {
   is_marking = any place in 1..column.marchers.size { judging.sees_fault(column, judge, place) }
   color = if is_marking { red } else { silver }
   left = camera.column_of(judge.position - judging.sight)
-  width = 2 * judging.sight / cell
+  width = box_length / cell
   remark = if is_marking { "A gap!" } else { "allows {judge.tolerance} m" }
   frame.put(left, 0, centered(judge.name, width, " "), Style { ..lit(color), reverse: true })
   frame.put(left, 1, centered(remark, width, " "), Style { ..lit(color), reverse: true })
