@@ -78,8 +78,9 @@ overflow on an absurdly long avenue, which would count as an end.
 
 ## What's only tested
 - That each carnival can score 100.
-- That a parade is marched and scored with no panic, and lasts under half an hour: for all 720 orders
-  of the first carnival, and for shuffles of the others.
+- That a parade is marched and scored with no panic, and lasts under half an hour: for every order of
+  every carnival, by slow/every_order.stet, which is run by hand. `stet test` tries all 720 orders of
+  the first carnival, and shuffles of the others.
 - Paces and stops, and how fast energy is lost or regained.
 - The keys, and everything on the screen. The order, the changes left, the scorecard, our score in
   the standings and the best score are compared with a plain model of a season.
