@@ -2,9 +2,17 @@
 
 ## Open questions
 - SPEC.md doesn't say what happens when time runs out. Here the parade still finishes, and loses
-  points for being late, so that the player sees all of it. The gates could shut instead.
+  points for being late, so that the player sees all of it. The gates could shut instead. As it is,
+  a parade that's up to 50 seconds late can still win.
+- Should a parade win with its story out of sequence? One chapter back costs 4 points and 95 wins, so
+  45 of the first carnival's 51 winning orders tell it wrongly. At 6 points, none would.
 - SPEC.md gives "a few changes" between rehearsals, and no end. Here it's three changes, and three
   rehearsals before a carnival night whose score counts.
+- Should a stray key be able to lose a result? `q` quits at once, with nothing saved. Enter skips a
+  parade, and on carnival night a second Enter starts a new year, which drops that scorecard for
+  good. Either could ask first.
+- Should the faster speed last? It's kept for replays and later parades, until the player looks at
+  the moment of a mark, which goes back to normal speed.
 
 ## Rules that must always hold
 1. My groups never overlap, pass through one another or walk backward.
@@ -30,6 +38,8 @@ The help screen gives the scoring. Beyond that:
 - A score can go below zero, so that the marks always add up.
 - A change is one group moved any distance. Putting it back where it was picked up is free, undo
   gives a change back, and unused changes don't carry over.
+- "Lost last time" counts a group's tired marks and those for the gap ahead of it, and not the story
+  or the time.
 - The rival schools always score 95, 90, 80 and 65, and the player wins a tie.
 - Trying a carnival again starts from the last lineup. Seasons and best scores last until the player
   quits, and nothing is saved.

@@ -39,8 +39,8 @@ The parade:
 - Every parade ends, since its groups can't hold each other up forever. The clock stops at the first
   second when every group is over the line.
 - No two groups ever come within a meter of each other or change places, and none walks backward.
-- Dancers on the avenue lose energy while the drummers are over 30 m away, and get it back while
-  they're nearer. Nobody else tires.
+- Once they've entered the avenue, even past the finish, dancers lose energy while the drummers are
+  over 30 m away, and get it back while they're nearer. Nobody else tires.
 
 The score:
 - Every mark for a gap names two neighboring groups and a judge who had that gap in sight. It gives
@@ -86,6 +86,7 @@ overflow on an absurdly long avenue, which would count as an end.
   the standings and the best score are compared with a plain model of a season.
 - That the text fits in 80 columns by 24 rows: each screen of one season of each carnival, all of a
   carnival's own text, and every mark that it could give. The street is wider, and scrolls.
+- That the moment of a mark shows the groups that it names, and the judge who gave it.
 
 ## The code
 In src/, parade.stet marches a lineup, judging.stet scores it, and season.stet counts rehearsals and
