@@ -1,18 +1,7 @@
 # Notes
 
 ## Open questions
-- SPEC.md doesn't say what happens when time runs out. Here the parade still finishes, and loses
-  points for being late, so that the player sees all of it. The gates could shut instead. As it is,
-  a parade that's up to 50 seconds late can still win.
-- Should a parade win with its story out of sequence? One chapter back costs 4 points and 95 wins, so
-  45 of the first carnival's 51 winning orders tell it wrongly. At 6 points, none would.
-- SPEC.md gives "a few changes" between rehearsals, and no end. Here it's three changes, and three
-  rehearsals before a carnival night whose score counts.
-- Should a stray key be able to lose a result? `q` quits at once, with nothing saved. Enter skips a
-  parade, and on carnival night a second Enter starts a new year, which drops that scorecard for
-  good. Either could ask first.
-- Should the faster speed last? It's kept for replays and later parades, until the player looks at
-  the moment of a mark, which goes back to normal speed.
+None.
 
 ## Rules that must always hold
 1. My groups never overlap, pass through one another or walk backward.
@@ -24,6 +13,9 @@
 6. After a rehearsal I get my few changes, and no more.
 7. Every parade ends, and every carnival can be won.
 8. I can read all of the game's text in a window of 80 columns by 24 rows.
+9. A parade that's late, or that tells its story out of sequence, never wins.
+10. Looking back at carnival night, or being asked about quitting and staying, never changes my
+    lineup, my changes left, my rehearsals or my best score.
 
 ## Other rules
 The help screen gives the scoring. Beyond that:
@@ -33,8 +25,9 @@ The help screen gives the scoring. Beyond that:
 - Only dancers tire, and only once they've entered the avenue. They recover within earshot of the
   drums. With no energy left they make four fifths of their pace.
 - The story is compared with the last group that had a chapter, so one group that's out of place
-  gets one mark.
-- Part of ten seconds late costs as much as all ten.
+  gets one mark. It costs 6 points for each chapter that it goes back.
+- A late parade still finishes, and gets one mark for the time: 5 points, plus 1 for each ten seconds
+  or part of them. Finishing exactly on the limit isn't late.
 - A score can go below zero, so that the marks always add up.
 - A change is one group moved any distance. Putting it back where it was picked up is free, undo
   gives a change back, and unused changes don't carry over.
@@ -43,3 +36,11 @@ The help screen gives the scoring. Beyond that:
 - The rival schools always score 95, 90, 80 and 65, and the player wins a tie.
 - Trying a carnival again starts from the last lineup. Seasons and best scores last until the player
   quits, and nothing is saved.
+- Until a new year's first rehearsal, carnival night counts as the last parade. "Lost last time"
+  shows its marks, and `s` opens its scorecard as it was. Its replay and its moments show the order
+  that paraded that night. Enter there goes back to the lineup, and starts no further year.
+- Once any parade has been started, in any carnival, `q` asks before it quits, on every screen and in
+  a window that's too small. A parade stands still meanwhile. `y` quits, and any other key, even `q`,
+  `Y` or Ctrl-Z, only closes the question. Before the first parade `q` quits at once, and Ctrl-C
+  always does.
+- Only `f` changes the speed, and each carnival has its own. The moment of a mark opens paused.
