@@ -48,7 +48,7 @@ The score:
   that's too wide for a judge who sees it gets such a mark.
 - A judge marks a group as tired, for two points, if and only if it has under half of its energy as
   it comes level with them.
-- The story is marked if and only if its chapters are out of sequence. Each step back costs four
+- The story is marked if and only if its chapters are out of sequence. Each step back costs six
   points for each chapter.
 - The time is marked if and only if the parade is late, at a point for each ten seconds or part of
   them.

@@ -1,7 +1,8 @@
 import random
-import ./judging { score_parade }
-import ./parade { march }
+import ./judging { clock, score_parade }
+import ./parade { Parade, march }
 import ./school { Carnival, Group }
+import ./season
 
 test "a carnival has one set of drummers, and no two groups with the same name" {
   groups = all[each(0..all.size)].groups
@@ -74,4 +75,28 @@ test "a shuffled order of any carnival gets to the end" (seed: u32) {
     rng.shuffle(edit lineup)
     check_order(carnival, lineup)
   }
+}
+
+// The parade of a carnival's groups in this order, which is their names from first to last.
+fn parade_of(carnival: Carnival, order: Str) -> Parade {
+  lineup = order.split_text(", ").map(name => {
+    copy (carnival.groups.first_where(group => group.name == name) else panic("no {name}"))
+  })
+
+  expect lineup.size == carnival.groups.size
+  march(lineup, carnival.avenue)
+}
+
+test "one chapter back is enough to lose" {
+  order = "Raindrops, Coral Queens, Whirlpool, Paddle Steamer, Drummers, Leaping Fish"
+  card = score_parade(parade_of(all[0], order))
+  expect card.marks.map(mark => "{clock(mark.second)} -{mark.points} {mark.reason()}")
+    == ["1:10 -6 The story runs backward: Coral Queens, then Whirlpool"]
+  expect card.score() == 94 and season.standings(card.score())[1].is_ours
+}
+
+test "the second carnival opens with two steps back, of two chapters each" {
+  card = score_parade(march(all[1].groups, all[1].avenue))
+  expect card.marks.filter(mark => mark.fault is :story(_, _)).map(mark => mark.points) == [12, 12]
+  expect card.score() == 52
 }

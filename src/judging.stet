@@ -13,7 +13,7 @@ pub const most_points_for_a_gap = 10
 // Dancers with less energy than this look flat.
 pub const lively_energy = full_energy / 2
 pub const points_for_looking_flat = 2
-pub const points_for_each_chapter_back = 4
+pub const points_for_each_chapter_back = 6
 pub const late_seconds_for_each_point = 10
 
 pub data Gap { judge: Text, ahead: Text, behind: Text, meters: Int }

@@ -82,9 +82,9 @@ test "the story may repeat a chapter, and have other groups between its chapters
   expect marks_for(lineup, avenue()).is_empty()
 }
 
-test "the story loses four points for each chapter that it goes back" {
+test "the story loses six points for each chapter that it goes back" {
   lineup = [wing("C", chapter: 3), float("X"), wing("A", chapter: 1), wing("B", chapter: 2)]
-  expect marks_for(lineup, avenue()) == ["8 The story runs backward: C, then A"]
+  expect marks_for(lineup, avenue()) == ["12 The story runs backward: C, then A"]
 }
 
 test "the story is unmarked only if its chapters are in sequence" (sketches: Sketches) {

@@ -104,14 +104,14 @@ spec fn chapters_back(lineup: [Group], from: Int, place: Int) -> Int {
   previous - chapter
 }
 
-// The mark names two groups that take the story back, and costs four points for each chapter. It's
+// The mark names two groups that take the story back, and costs six points for each chapter. It's
 // given as the second of them enters the avenue.
 spec fn reports_setback(mark: Mark, parade: Parade, from: Int) -> Bool {
   mark.fault is :story(earlier, later)
     and chapters_back(parade.lineup, from, mark.place) > 0
     and earlier == parade.lineup[from].name
     and later == parade.lineup[mark.place].name
-    and mark.points == 4 * chapters_back(parade.lineup, from, mark.place)
+    and mark.points == 6 * chapters_back(parade.lineup, from, mark.place)
     and comes_level(parade, mark.place, 0, mark.second)
 }
 

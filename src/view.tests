@@ -106,8 +106,8 @@ test "the scorecard gives the reason for every point that was lost" {
   var player = Player.new()
   _ = player.press(enter)
   screen = player.go_out()
-  expect screen.contains("Rehearsal 1 of 3") and screen.contains("63 points")
-  expect screen.contains("-8  The story runs backward: Coral Queens, then Raindrops")
+  expect screen.contains("Rehearsal 1 of 3") and screen.contains("59 points")
+  expect screen.contains("-12  The story runs backward: Coral Queens, then Raindrops")
   expect screen.contains("-2  Dona Célia saw 13 m between Paddle Steamer and Whirlpool")
   expect screen.contains("-3  Seu Otávio saw 13 m between Paddle Steamer and Whirlpool")
   expect screen.contains("-2  Dona Célia saw Coral Queens go by looking tired")
@@ -180,7 +180,7 @@ test "the parade plays by itself, can be paused, wound and sped up, and ends at 
   expect player.press(left.repeat(4)).contains("0:00 of 11:00")
   _ = player.press(" f")
   expect player.wait(20).contains("1:20 of 11:00")
-  expect player.wait(200).contains("63 points")
+  expect player.wait(200).contains("59 points")
 }
 
 test "a mark appears when it's given, and not before" {
@@ -188,7 +188,7 @@ test "a mark appears when it's given, and not before" {
   expect player.press(enter + "g").contains("Score 100")
   expect not player.screen().contains("runs backward")
   screen = player.press(right.repeat(6))
-  expect screen.contains("Score 92") and screen.contains("runs backward")
+  expect screen.contains("Score 88") and screen.contains("runs backward")
 }
 
 test "a mark on the scorecard leads to its moment, and back" {
@@ -297,6 +297,7 @@ test "the whole of the help fits, and the parade waits for it" {
   before = player.wait(5)
   screen = player.press("?")
   expect screen.contains("95 of 100 points wins carnival night.")
+  expect screen.contains("Going back costs 6 points for each chapter.")
   expect screen.contains("The same order always gives the same parade.")
   _ = player.wait(20)
   expect player.press(escape) == before
@@ -565,7 +566,7 @@ test "the screens agree with the model through a lost year, a won year and a wor
   won: List<Action> = rehearsals + [:move(0, 5), :change_mind(4, 1), :move(2, 3), :go_out]
   worse: List<Action> = rehearsals + [:move(5, 0), :go_out]
   nights = check_against_model(0, lost + won + worse)
-  expect nights.size == 3 and nights[0] == 63 and nights[1] == 100 and nights[2] < 95
+  expect nights.size == 3 and nights[0] == 59 and nights[1] == 100 and nights[2] < 95
 }
 
 test "a perfect scorecard has no mark to choose or to show" {

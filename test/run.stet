@@ -37,7 +37,7 @@ fn main() {
   // The largest carnival plays to its end on the real clock, at the faster speed.
   wait_for(terminal, edit screen, "Shadow Troupe")
   terminal.add("gf".bytes)
-  wait_for(terminal, edit screen, "42 points")
+  wait_for(terminal, edit screen, "34 points")
   wait_for(terminal, edit screen, "Dona Célia saw 18 m between Shining City and Flag Couple")
   terminal.add("q".bytes)
 
