@@ -50,8 +50,8 @@ The score:
   it comes level with them.
 - The story is marked if and only if its chapters are out of sequence. Each step back costs six
   points for each chapter.
-- The time is marked if and only if the parade is late, at a point for each ten seconds or part of
-  them.
+- The time is marked if and only if the parade is late, at five points, plus one for each ten
+  seconds or part of them.
 - Nothing is marked twice: not a pair of groups or a tired group by one judge, nor a step back in the
   story, nor the time.
 - The score is 100 less the points of the marks. Every mark costs something, so only a parade with

@@ -47,17 +47,21 @@ test "sorting by chapter isn't enough to win" {
   expect score_parade(march(by_chapter, carnival.avenue)).score() < 95
 }
 
-// Returning at all shows that the parade ended.
-fn check_order(carnival: Carnival, lineup: [Group]) {
+// Returns the score. Returning at all shows that the parade ended.
+fn check_order(carnival: Carnival, lineup: [Group]) -> Int {
   parade = march(lineup, carnival.avenue)
   expect parade.duration() < 30 * 60
-  for mark in score_parade(parade).marks {
+  card = score_parade(parade)
+  for mark in card.marks {
     expect mark.points > 0
     expect mark.reason().char_count() <= 68  // It has to fit on an 80-column scorecard.
   }
+
+  card.score()
 }
 
-test "all 720 orders of the first carnival get to the end" {
+test "all 720 orders of the first carnival get to the end, and just four of them win" {
+  var winning_scores = List<Int>()
   for number in 0..720 {
     var waiting = copy all[0].groups, lineup = List<Group>(), digits = number
     for left in reverse 1..=waiting.size {
@@ -65,15 +69,18 @@ test "all 720 orders of the first carnival get to the end" {
       digits /= left
     }
 
-    check_order(all[0], lineup)
+    score = check_order(all[0], lineup)
+    if season.standings(score)[0].is_ours { winning_scores.push(score) }
   }
+
+  expect winning_scores.size == 4 and winning_scores.count(score => score == 100) == 2
 }
 
 test "a shuffled order of any carnival gets to the end" (seed: u32) {
   for carnival in all {
     var lineup = copy carnival.groups, rng = random.new(seed)
     rng.shuffle(edit lineup)
-    check_order(carnival, lineup)
+    _ = check_order(carnival, lineup)
   }
 }
 
@@ -99,4 +106,45 @@ test "the second carnival opens with two steps back, of two chapters each" {
   card = score_parade(march(all[1].groups, all[1].avenue))
   expect card.marks.filter(mark => mark.fault is :story(_, _)).map(mark => mark.points) == [12, 12]
   expect card.score() == 52
+}
+
+// When the parade ends, what each mark is for and costs, and the score.
+fn summary_of(carnival: Carnival, order: Str) -> Text {
+  parade = parade_of(carnival, order)
+  card = score_parade(parade)
+  losses = card.marks.map(mark => match mark.fault {
+    :gap(_) => "gap -{mark.points}"
+    :flat(_, group) => "{group} tired -{mark.points}"
+    :story(_, _) => "story -{mark.points}"
+    :late(_) => "{mark.reason()} -{mark.points}"
+  })
+
+  "{clock(parade.duration())}, {losses.sorted().join(", ")}, scores {card.score()}"
+}
+
+test "ten seconds late is enough to lose, and the eleventh costs another point" {
+  ten = "Raindrops, Paddle Steamer, Leaping Fish, Whirlpool, Coral Queens, Drummers"
+  expect summary_of(all[0], ten) == "11:10, The parade ran 0:10 over its time -6, scores 94"
+
+  eleven = "Raindrops, Leaping Fish, Whirlpool, Paddle Steamer, Coral Queens, Drummers"
+  expect summary_of(all[0], eleven)
+    == "11:11, Leaping Fish tired -2, The parade ran 0:11 over its time -7, scores 91"
+}
+
+test "finishing exactly on the limit isn't late, and a second more is" {
+  on_time = "Paddle Steamer, Drummers, Raindrops, Leaping Fish, Coral Queens, Whirlpool"
+  expect summary_of(all[0], on_time) == "11:00, story -6, story -6, scores 88"
+
+  late = "Paddle Steamer, Raindrops, Drummers, Leaping Fish, Whirlpool, Coral Queens"
+  expect summary_of(all[0], late)
+    == "11:01, The parade ran 0:01 over its time -6, gap -1, story -6, scores 87"
+}
+
+test "a flawless parade that's 49 seconds late is only second, on a tie" {
+  order = "Flag Couple, Leaf Cutters, Pumpkin Porters, Pepper Jugglers, Drummers, Bean Pot, "
+    + "Little Cooks, Sugar Aunts, Royal Anthill"
+  expect summary_of(all[2], order) == "16:19, The parade ran 0:49 over its time -10, scores 90"
+
+  league = season.standings(90)
+  expect league[1].is_ours and league[2].school == "Mocidade do Cais Velho"
 }

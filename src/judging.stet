@@ -14,6 +14,7 @@ pub const most_points_for_a_gap = 10
 pub const lively_energy = full_energy / 2
 pub const points_for_looking_flat = 2
 pub const points_for_each_chapter_back = 6
+pub const points_for_being_late = 5
 pub const late_seconds_for_each_point = 10
 
 pub data Gap { judge: Text, ahead: Text, behind: Text, meters: Int }
@@ -329,7 +330,7 @@ fn late_marks(parade: Parade) -> List<Mark> {
   overtime = parade.duration() - parade.avenue.time_limit
   if overtime <= 0 { return [] }
 
-  points = overtime.ceil_div(late_seconds_for_each_point)
+  points = points_for_being_late + overtime.ceil_div(late_seconds_for_each_point)
   [
     Mark {
       fault: :late(overtime),

@@ -98,11 +98,13 @@ fn marks_with_limit(time_limit: Size) -> List<Text> {
   marks_for([wing("A")], Avenue { ..avenue(), time_limit })
 }
 
-test "a late parade loses a point for each ten seconds or part of them" {
+test "a late parade loses five points, plus one for each ten seconds or part of them" {
   expect marks_with_limit(300).is_empty()
-  expect marks_with_limit(299) == ["1 The parade ran 0:01 over its time"]
-  expect marks_with_limit(290) == ["1 The parade ran 0:10 over its time"]
-  expect marks_with_limit(239) == ["7 The parade ran 1:01 over its time"]
+  expect marks_with_limit(299) == ["6 The parade ran 0:01 over its time"]
+  expect marks_with_limit(290) == ["6 The parade ran 0:10 over its time"]
+  expect marks_with_limit(289) == ["7 The parade ran 0:11 over its time"]
+  expect marks_with_limit(280) == ["7 The parade ran 0:20 over its time"]
+  expect marks_with_limit(239) == ["12 The parade ran 1:01 over its time"]
 }
 
 test "every mark costs something, at a moment that can be replayed" (sketches: Sketches) {

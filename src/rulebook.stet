@@ -126,15 +126,15 @@ spec fn marks_all_setbacks(marks: [Mark], parade: Parade, groups: Int) -> Bool {
   }
 }
 
-// The mark gives the overtime, and costs a point for each ten seconds of it, or part of ten. It's
-// given as the last group finishes.
+// The mark gives the overtime, and costs five points, plus one for each ten seconds of it, or part
+// of ten. It's given as the last group finishes.
 spec fn reports_overtime(mark: Mark, parade: Parade) -> Bool {
   mark.fault is :late(overtime)
     and mark.second == parade.seconds.size - 1
     and mark.place == parade.lineup.size - 1
     and overtime == mark.second - parade.avenue.time_limit
     and overtime > 0
-    and 10 * (mark.points - 1) < overtime <= 10 * mark.points
+    and 10 * (mark.points - 6) < overtime <= 10 * (mark.points - 5)
 }
 
 // Both marks are for the same thing, whatever moment or cost they give.

@@ -106,13 +106,13 @@ test "the scorecard gives the reason for every point that was lost" {
   var player = Player.new()
   _ = player.press(enter)
   screen = player.go_out()
-  expect screen.contains("Rehearsal 1 of 3") and screen.contains("59 points")
+  expect screen.contains("Rehearsal 1 of 3") and screen.contains("54 points")
   expect screen.contains("-12  The story runs backward: Coral Queens, then Raindrops")
   expect screen.contains("-2  Dona Célia saw 13 m between Paddle Steamer and Whirlpool")
   expect screen.contains("-3  Seu Otávio saw 13 m between Paddle Steamer and Whirlpool")
   expect screen.contains("-2  Dona Célia saw Coral Queens go by looking tired")
   expect screen.contains("-2  Seu Otávio saw Coral Queens go by looking tired")
-  expect screen.contains("-20  The parade ran 3:15 over its time")
+  expect screen.contains("-25  The parade ran 3:15 over its time")
 }
 
 test "a fourth change is refused, until one is taken back" {
@@ -180,7 +180,7 @@ test "the parade plays by itself, can be paused, wound and sped up, and ends at 
   expect player.press(left.repeat(4)).contains("0:00 of 11:00")
   _ = player.press(" f")
   expect player.wait(20).contains("1:20 of 11:00")
-  expect player.wait(200).contains("59 points")
+  expect player.wait(200).contains("54 points")
 }
 
 test "a mark appears when it's given, and not before" {
@@ -298,6 +298,7 @@ test "the whole of the help fits, and the parade waits for it" {
   screen = player.press("?")
   expect screen.contains("95 of 100 points wins carnival night.")
   expect screen.contains("Going back costs 6 points for each chapter.")
+  expect screen.contains("Being late costs 5 points, plus 1 for each 10 seconds or part of them.")
   expect screen.contains("The same order always gives the same parade.")
   _ = player.wait(20)
   expect player.press(escape) == before
@@ -566,7 +567,7 @@ test "the screens agree with the model through a lost year, a won year and a wor
   won: List<Action> = rehearsals + [:move(0, 5), :change_mind(4, 1), :move(2, 3), :go_out]
   worse: List<Action> = rehearsals + [:move(5, 0), :go_out]
   nights = check_against_model(0, lost + won + worse)
-  expect nights.size == 3 and nights[0] == 59 and nights[1] == 100 and nights[2] < 95
+  expect nights.size == 3 and nights[0] == 54 and nights[1] == 100 and nights[2] < 95
 }
 
 test "a perfect scorecard has no mark to choose or to show" {

@@ -46,7 +46,7 @@ fn sections() -> List<(Text, Text)> {
     """
   time = """
     The leader sets the pace, and the last group stops the clock.
-    Each {judging.late_seconds_for_each_point} seconds over the limit costs 1 point.
+    Being late costs {judging.points_for_being_late} points, plus 1 for each {judging.late_seconds_for_each_point} seconds or part of them.
     """
   luck = "There's none. The same order always gives the same parade."
   [
