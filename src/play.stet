@@ -58,7 +58,7 @@ pub fn Play.watch_from_start(edit self) {
 // Stops the parade at the moment when the selected mark was given.
 pub fn Play.watch_mark(edit self) {
   mark = @latest().card.marks.get(@selected_mark) else return
-  @playback = Playback { second: mark.second, is_paused: true, focus: mark.place }
+  @playback = Playback { ..@playback, second: mark.second, is_paused: true, focus: mark.place }
   @screen = :watching
 }
 

@@ -592,3 +592,15 @@ test "following a group shows its gap, its energy and how far it is from the dru
   expect line_with(screen, "Raindrops:").trim()
     == "Raindrops: keeping step, 4 m gap ahead, energy 100%, drums 56 m"
 }
+
+test "only f changes the speed, and each carnival has its own" {
+  var player = Player.new()
+  moment = player.press("{enter}gf{enter} ")
+  expect moment.contains("paused") and moment.contains("f slower")
+  expect player.press("{enter}r").contains("f slower")
+  expect player.press("{enter}{enter}g").contains("f slower")
+  expect player.wait(20).contains("1:20 of 11:00")
+
+  expect player.press("m{down}{enter}g").contains("f faster")
+  expect player.press("{enter} ").contains("f faster")
+}
