@@ -32,6 +32,9 @@ It needs a UTF-8 terminal of at least 80 columns by 24 rows. It reads and writes
 | Parade | Space pauses, `← →` wind, `f` goes faster, `↑ ↓` follow a group, Enter skips to the scorecard |
 | Scorecard | `↑ ↓` choose a mark, Space shows the moment that it was given, `r` replays, Enter goes on |
 
+Enter on carnival night's scorecard starts a new year from the same lineup. Until its first rehearsal,
+`s` goes back to that scorecard.
+
 ## What's proved
 These hold for any lineup and any avenue.
 

@@ -40,9 +40,12 @@ pub fn Play.put_back(edit self) {
   if @carried_from.take() is some(from) { @cursor = from }
 }
 
-pub fn Play.latest(self) -> read Outing { @season.outings[@season.outings.size - 1].value }
+pub fn Play.latest(self) -> read Outing {
+  outings = @season.recent_outings()
+  outings[outings.size - 1].value
+}
 
-pub fn Play.latest_name(self) -> Text { season.outing_name(@season.outings.size - 1) }
+pub fn Play.latest_name(self) -> Text { season.outing_name(@season.recent_outings().size - 1) }
 
 pub fn Play.go_out(edit self) {
   @season.go_out()
@@ -69,7 +72,7 @@ pub fn Play.tick(edit self) {
 
 // Opens the latest scorecard. The menu doesn't give away a score before this has shown it.
 pub fn Play.review(edit self) {
-  if @season.outings.is_empty() { return }
+  if not @season.has_paraded() { return }
   @screen = :scorecard
   if @season.is_over() {
     score = @latest().card.score()
@@ -82,6 +85,7 @@ pub fn Play.select_mark_by(edit self, step: Int) {
   if count > 0 { @selected_mark = (@selected_mark + step).floor_mod(count) }
 }
 
+// Leaving carnival night for the first time begins the new year.
 pub fn Play.back_to_lineup(edit self) {
   if @season.is_over() { @season.start_again() }
   @screen = :lineup

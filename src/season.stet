@@ -27,6 +27,8 @@ pub type Season {
   // The rehearsals so far, and then carnival night. They're large, and the screen's state is copied
   // for every event, so they're shared.
   pub readonly outings: List<Frozen<Outing>> = [],
+  // The outings of the year before, which are kept until this year's first rehearsal.
+  pub readonly last_year: List<Frozen<Outing>> = [],
 }
   // Every group parades exactly once, however they're moved and whatever is undone.
   claim is_permutation(@lineup, @carnival.groups)
@@ -74,6 +76,16 @@ pub proof fn same_order_same_outing(a: Season, b: Season, first: Size, second: S
 }
 
 pub fn Season.new(carnival: Carnival) -> Season { Season { carnival, lineup: carnival.groups } }
+
+// The outings of the latest year that has had any. The last of them is the latest parade.
+pub fn Season.recent_outings(self) -> [Frozen<Outing>] {
+  if @outings.is_empty() { @last_year } else { @outings }
+}
+
+pub fn Season.has_paraded(self) -> Bool { not @recent_outings().is_empty() }
+
+// This stays true into the new year, until its first rehearsal.
+pub fn Season.is_latest_carnival_night(self) -> Bool { @recent_outings().size > rehearsals }
 
 pub fn Season.is_over(self) -> Bool {
   claim result == (@outings.size == 4)
@@ -148,6 +160,7 @@ pub fn Season.go_out(edit self) {
 
   @outings.push(Frozen.of(Outing(@lineup, @carnival.avenue)))
   @earlier_lineups.clear()
+  @last_year.clear()
 }
 
 // Begins another year from the same lineup, with all of its rehearsals to come.
@@ -155,7 +168,7 @@ pub fn Season.start_again(edit self) {
   require @is_over()
   claim @outings.is_empty() and @lineup == old @lineup
 
-  @outings.clear()
+  @last_year = replace(edit @outings, [])
 }
 
 pub fn outing_name(index: Int) -> Text {

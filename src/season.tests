@@ -77,3 +77,17 @@ test "a new year keeps the lineup, and changes are free again" {
   season.start_again()
   expect season.order() == "BA" and season.changes_left() is none and not season.is_over()
 }
+
+test "carnival night is the latest parade until the new year's first rehearsal" {
+  var season = season_of(["A", "B"])
+  expect not season.has_paraded()
+  for _ in 0..4 { season.go_out() }
+  year = copy season.outings
+
+  season.start_again()
+  season.move(0, 1)
+  expect season.recent_outings() == year and season.is_latest_carnival_night()
+
+  season.go_out()
+  expect season.recent_outings().size == 1 and not season.is_latest_carnival_night()
+}

@@ -381,7 +381,8 @@ test "no text is cut off at 80 by 24, on any screen of a whole season" {
     player.press_and_check_fit([enter])
   }
 
-  player.press_and_check_fit(["m"])
+  // Look back at carnival night from the new year.
+  player.press_and_check_fit(["s", " ", enter, enter, "m"])
 }
 
 // A wider window wouldn't help text that's written over by the next column, or by the next row.
@@ -426,6 +427,8 @@ type Model {
   lineup: List<Group>,
   before_changes: List<List<Group>> = [],
   went_out: List<List<Group>> = [],
+  // The same, except that a new year doesn't empty it until the first rehearsal.
+  on_record: List<List<Group>> = [],
   night_scores: List<Int> = [],
 }
 
@@ -435,12 +438,16 @@ fn Model.score_of(self, lineup: [Group]) -> Int {
 
 fn squeezed(line: Str) -> Text { line.words().list().join(" ") }
 
-fn Model.expect_scorecard(self, screen: Str) {
-  parade = march(@went_out[@went_out.size - 1], @carnival.avenue)
+// `chosen` is the mark that's selected, which decides the page that's shown.
+fn Model.expect_scorecard(self, screen: Str, chosen: Size = 0) {
+  parade = march(@on_record[@on_record.size - 1], @carnival.avenue)
   marks = score_parade(parade).marks
-  scores = @went_out.map(lineup => "{@score_of(lineup)}")
+  scores = @on_record.map(lineup => "{@score_of(lineup)}")
   score = scores[scores.size - 1]
   lines = screen.lines().map(line => squeezed(line))
+
+  title = if scores.size == 4 { "Carnival night" } else { "Rehearsal {scores.size} of 3" }
+  expect lines[0].ends_with(title)
 
   times = "in {clock(parade.seconds.size - 1)}, with {clock(@carnival.avenue.time_limit)} allowed"
   history = if scores.size > 1 { " " + scores.join(" → ") } else { "" }
@@ -456,7 +463,7 @@ fn Model.expect_scorecard(self, screen: Str) {
   expect lines.any(line => line.ends_with(". Unidos do Vaga-Lume {score}")) == (scores.size == 4)
 
   // The first page has room for nine marks, even on carnival night.
-  for mark in marks.first_items(9) {
+  for mark in if chosen == 0 { marks.first_items(9) } else { marks[chosen..chosen + 1] } {
     expect lines.has("{clock(mark.second)} -{mark.points} {mark.reason()}")
   }
 }
@@ -474,6 +481,11 @@ fn Model.expect_lineup(self, screen: Str) {
   }
 
   expect lines[1].trim().starts_with(notice)
+
+  next = if @went_out.size == 3 { "Carnival night" } else { "Rehearsal {@went_out.size + 1} of 3" }
+  expect lines[0].trim().ends_with("Next: {next}")
+  expect screen.contains("Lost last time") == not @on_record.is_empty()
+  expect screen.contains("s marks") == not @on_record.is_empty()
 }
 
 fn Model.expect_menu(self, screen: Str) {
@@ -517,6 +529,7 @@ fn act(edit player: Player, edit model: Model, action: Action) {
     }
     :go_out => {
       model.went_out.push(model.lineup)
+      model.on_record = model.went_out
       model.before_changes.clear()
       model.expect_scorecard(player.go_out())
 
@@ -529,8 +542,8 @@ fn act(edit player: Player, edit model: Model, action: Action) {
     }
     :look_at_marks => {
       screen = player.press("s")
-      if not model.went_out.is_empty() {
-        expect screen.contains("{model.score_of(model.went_out[model.went_out.size - 1])} points")
+      if not model.on_record.is_empty() {
+        model.expect_scorecard(screen, player.app.plays[player.app.selected].selected_mark)
         _ = player.press(enter)
       }
     }
@@ -566,7 +579,8 @@ test "the screens agree with the model through a lost year, a won year and a wor
     + rehearsals
   won: List<Action> = rehearsals + [:move(0, 5), :change_mind(4, 1), :move(2, 3), :go_out]
   worse: List<Action> = rehearsals + [:move(5, 0), :go_out]
-  nights = check_against_model(0, lost + won + worse)
+  look_back: List<Action> = [:look_at_marks, :move(0, 3), :look_at_marks, :undo]
+  nights = check_against_model(0, lost + look_back + won + look_back + worse + look_back)
   expect nights.size == 3 and nights[0] == 54 and nights[1] == 100 and nights[2] < 95
 }
 
@@ -603,4 +617,58 @@ test "only f changes the speed, and each carnival has its own" {
 
   expect player.press("m{down}{enter}g").contains("f faster")
   expect player.press("{enter} ").contains("f faster")
+}
+
+// Takes the second carnival, in the order that it opens with, as far as carnival night's scorecard.
+fn player_on_carnival_night() -> Player {
+  var player = Player.new()
+  _ = player.press(down + enter + "g{enter}{enter}".repeat(3))
+  _ = player.go_out()
+  player
+}
+
+test "carnival night is the last parade until the new year's first rehearsal" {
+  var player = player_on_carnival_night()
+  expect player.screen().contains("Enter try again")
+  screen = player.press(enter)
+  expect screen.contains("Next: Rehearsal 1 of 3") and screen.contains("s marks")
+  expect screen.contains("Move as many groups as you like.")
+  expect line_with(screen, "Alley Cats").trim().ends_with("gap -17 tired -4")
+
+  lineup = player.press("{up} {down} ")
+  expect lineup.lines()[3].contains("Alley Cats") and lineup.lines()[3].contains("gap -17 tired -4")
+  card = player.press("s")
+  expect card.lines()[0].contains("Carnival night") and card.contains("52 points")
+  expect card.contains("52 → 52 → 52 → 52") and card.contains("Last place.")
+
+  moment = player.press("{down}{down} ")
+  expect moment.lines()[2].contains("Dona Célia")
+  expect moment.contains("Dona Célia saw 16 m between Full Moon and Alley Cats")
+  expect line_with(moment, "Alley Cats:").contains("16 m gap ahead")
+
+  expect player.press(enter + enter) == lineup
+  expect line_with(player.press("m"), "the Moon").trim().ends_with("best 52")
+
+  next = player.press("{enter}g{enter}{enter}s")
+  expect next.contains("Rehearsal 1 of 3") and next.contains("Enter make changes")
+  expect not next.contains("→") and not next.contains("Unidos")
+}
+
+test "carnival night looks just as it did, whatever has been moved since" {
+  // The scorecard, a mark's moment, and the replay from its start to its end.
+  tour = ["", "{down} ", "{enter}{up}r", right.repeat(40) + down, right.repeat(90), enter]
+  var player = player_on_carnival_night()
+  that_night = tour.map(keys => player.press(keys))
+
+  lineup = player.press(enter + " jjj k".repeat(5))
+  _ = player.press("s")
+  for step, keys in tour {
+    expect player.press(keys).trim()
+      == that_night[step].trim().replace("Enter try again", "Enter back to lineup")
+  }
+
+  // The moves made since can still be undone.
+  expect player.press(enter) == lineup
+  _ = player.press("uuuuu")
+  expect player.order() == carnivals.all[1].groups.map(group => group.name)
 }

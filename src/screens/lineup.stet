@@ -29,7 +29,7 @@ pub fn show(edit play: Play) {
     is_rehearsal = play.season.outings.size < season.rehearsals
     var keys: List<(Str, Str)> = [("Space", "pick up"), ("u", "undo")]
     keys.push(("g", if is_rehearsal { "rehearse" } else { "parade!" }))
-    if not play.season.outings.is_empty() { keys.push(("s", "marks")) }
+    if play.season.has_paraded() { keys.push(("s", "marks")) }
     chrome.key_bar(keys + [("?", "help"), ("m", "menu"), ("q", "quit")])
   } else {
     chrome.key_bar([("↑↓", "carry"), ("Space", "put down"), ("Esc", "put back")])
@@ -61,8 +61,8 @@ fn draw(edit frame: Frame, play: Play) {
   frame.put(story_column, 1, "Story", faint)
   frame.put(kind_column, 1, "Costume", faint)
   frame.put(drums_column, 1, "Drums", faint)
-  has_rehearsed = not play.season.outings.is_empty()
-  if has_rehearsed { frame.put(record_column, 1, "Lost last time", faint) }
+  has_paraded = play.season.has_paraded()
+  if has_paraded { frame.put(record_column, 1, "Lost last time", faint) }
 
   lineup = play.shown_lineup()
   column = parade.line_up(lineup)
@@ -72,7 +72,7 @@ fn draw(edit frame: Frame, play: Play) {
     draw_chapter(edit frame, row, carnival.chapters, lineup, place)
     frame.put(kind_column, row, costume(group), if group.pause > 0 { bold } else { plain })
     draw_earshot(edit frame, row, column, lineup, place)
-    if has_rehearsed {
+    if has_paraded {
       frame.put(record_column, row, losses(play.latest(), group), bad)
     }
   }

@@ -4,7 +4,7 @@ import extra/tui { Frame, Style }
 import ./chrome { bad, bold, faint, good, plain }
 import /src/judging { Fault, Mark, clock }
 import /src/play { Play }
-import /src/season
+import /src/season { Season }
 
 pub fn show(edit play: Play) {
   if chrome.vertical_step() is some(step) { play.select_mark_by(step) }
@@ -15,7 +15,7 @@ pub fn show(edit play: Play) {
 
   chrome.title_bar(play.season.carnival.theme, play.latest_name())
   ui.canvas(height: :fixed(4), (edit frame) => draw_summary(edit frame, play))
-  if play.season.is_over() {
+  if play.season.is_latest_carnival_night() {
     ui.canvas(
       height: :fixed(7),
       (edit frame) => draw_standings(edit frame, play.latest().card.score()),
@@ -26,11 +26,16 @@ pub fn show(edit play: Play) {
   chrome.key_bar([
     ("Space", "see the moment"),
     ("r", "replay"),
-    ("Enter", if play.season.is_over() { "try again" } else { "make changes" }),
+    ("Enter", enter_label(play.season)),
     ("?", "help"),
     ("m", "menu"),
     ("q", "quit"),
   ])
+}
+
+fn enter_label(current: Season) -> Str {
+  if current.is_over() { return "try again" }
+  if current.is_latest_carnival_night() { "back to lineup" } else { "make changes" }
 }
 
 fn draw_summary(edit frame: Frame, play: Play) {
@@ -44,7 +49,7 @@ fn draw_summary(edit frame: Frame, play: Play) {
     plain,
   )
 
-  history = play.season.outings.map(earlier => "{earlier.card.score()}")
+  history = play.season.recent_outings().map(earlier => "{earlier.card.score()}")
   if history.size > 1 { chrome.put_right(edit frame, 1, history.join(" → "), plain) }
 
   for index, heading in Heading.all {
