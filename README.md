@@ -33,7 +33,8 @@ It needs a UTF-8 terminal of at least 80 columns by 24 rows. It reads and writes
 | Scorecard | `↑ ↓` choose a mark, Space shows the moment that it was given, `r` replays, Enter goes on |
 
 Enter on carnival night's scorecard starts a new year from the same lineup. Until its first rehearsal,
-`s` goes back to that scorecard.
+`s` goes back to that scorecard. Nothing is saved, so once you've started a parade, `q` asks first,
+and `y` quits.
 
 ## What's proved
 These hold for any lineup and any avenue.

@@ -19,6 +19,23 @@ test "q quits, and the terminal is put back" {
   expect Stdout.out.contains("Coral Queens")
 }
 
+test "after a parade, q asks, and then y quits and Ctrl-C interrupts" {
+  run_as_written()
+  (key, status) = each(("y", 0), ("\x03", 130))
+  Stdin.after(1s, "\rg")
+  Stdin.after(2s, "q")
+  Stdin.after(3s, key)
+  expect main() == status and Terminal.mode is :normal
+  expect Stdout.out.contains("Quit? Nothing is saved.")
+}
+
+test "Ctrl-C doesn't ask, even after a parade" {
+  run_as_written()
+  Stdin.after(1s, "\rg")
+  Stdin.after(2s, "\x03")
+  expect main() == 130 and not Stdout.out.contains("Quit?")
+}
+
 test "Ctrl-C isn't a success" {
   run_as_written()
   Stdin.after(1s, "\x03")

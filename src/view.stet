@@ -4,6 +4,7 @@ import ./app { App }
 import ./screens/help
 import ./screens/lineup
 import ./screens/menu
+import ./screens/quitting
 import ./screens/scorecard
 import ./screens/watching
 
@@ -13,14 +14,17 @@ const min_rows = 24
 // This runs again after every key or timer, so change the state only inside a handler, such as
 // `if ui.is_pressed(…)` or `if ui.every(…)`.
 pub fn show(edit app: App) {
-  if ui.is_pressed(:char('q')) { ui.quit() }
+  quitting.handle_keys(edit app)
   ui.with_size((columns, rows) => {
-    if columns < min_columns or rows < min_rows {
+    if columns >= min_columns and rows >= min_rows {
+      show_screen(edit app)
+      if app.is_asking_to_quit { quitting.show_dialog() }
+    } else if app.is_asking_to_quit {
+      quitting.show_question()
+    } else {
       ui.text(
         "The avenue needs {min_columns} columns and {min_rows} rows. Enlarge the window, or press q to quit."
       )
-    } else {
-      show_screen(edit app)
     }
   })
 }
@@ -38,7 +42,7 @@ fn show_screen(edit app: App) {
   edit play = app.plays[app.selected]
   match play.screen {
     :lineup => lineup.show(edit play)
-    :watching => watching.show(edit play)
+    :watching => watching.show(edit play, is_held: app.is_asking_to_quit)
     :scorecard => scorecard.show(edit play)
   }
 }

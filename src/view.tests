@@ -12,6 +12,7 @@ const right = "\x1b[C"
 const left = "\x1b[D"
 const enter = "\r"
 const escape = "\x1b"
+const question = "Quit? Nothing is saved."
 
 type Player { app: App, session: ui.Session }
 
@@ -418,6 +419,7 @@ type Action =
   | undo
   | go_out
   | look_at_marks
+  | almost_quit
 
 type Actions = List<Action> where it.size <= 30
 
@@ -540,6 +542,10 @@ fn act(edit player: Player, edit model: Model, action: Action) {
         model.went_out.clear()
       }
     }
+    :almost_quit => if not model.on_record.is_empty() {
+      expect player.press("q").contains(question)
+      _ = player.press("u")  // This only closes the question.
+    }
     :look_at_marks => {
       screen = player.press("s")
       if not model.on_record.is_empty() {
@@ -579,7 +585,7 @@ test "the screens agree with the model through a lost year, a won year and a wor
     + rehearsals
   won: List<Action> = rehearsals + [:move(0, 5), :change_mind(4, 1), :move(2, 3), :go_out]
   worse: List<Action> = rehearsals + [:move(5, 0), :go_out]
-  look_back: List<Action> = [:look_at_marks, :move(0, 3), :look_at_marks, :undo]
+  look_back: List<Action> = [:look_at_marks, :move(0, 3), :almost_quit, :look_at_marks, :undo]
   nights = check_against_model(0, lost + look_back + won + look_back + worse + look_back)
   expect nights.size == 3 and nights[0] == 54 and nights[1] == 100 and nights[2] < 95
 }
@@ -671,4 +677,85 @@ test "carnival night looks just as it did, whatever has been moved since" {
   expect player.press(enter) == lineup
   _ = player.press("uuuuu")
   expect player.order() == carnivals.all[1].groups.map(group => group.name)
+}
+
+test "before the first parade, q quits at once" {
+  var player = Player.new()
+  _ = player.press(each("", "?", "{enter} j ", "{enter} j"))
+  expect not player.press("q").contains(question) and player.session.has_quit()
+}
+
+test "after a rehearsal q asks, any other key only closes the question, and y quits" {
+  var player = Player.new()
+  carrying = player.press("{enter}g{enter}{enter} j")
+  expect carrying.contains("↕") and carrying.contains("3 changes left")
+  asking = player.press("q")
+  expect asking.contains(question) and asking.contains("y quits, any other key stays")
+  expect player.press("u") == carrying
+
+  menu = player.press(" m")
+  expect player.press("q").contains(question)
+  expect player.press("q") == menu and not player.session.has_quit()
+  _ = player.press("qy")
+  expect player.session.has_quit()
+}
+
+// From the end of carnival night, these keys lead to every kind of screen. The last goes to a
+// carnival that has had no parade.
+const ways_from_carnival_night: List<Text> = [
+  "",
+  " ",
+  "r",
+  "?",
+  "m",
+  enter,
+  "{enter} j  j",
+  "{enter}s",
+  "{enter}g{enter}{enter} j ",
+  "mj{enter}",
+]
+
+test "q asks on every screen and in any window, and staying changes nothing" {
+  var player = player_on_carnival_night()
+  _ = player.press(each(ways_from_carnival_night))
+  player.session.resize(each((80, 24), (79, 24), (80, 23), (30, 2)))
+  (screen, app) = (player.screen(), copy player.app)
+
+  ctrl_z = "\x1a"
+  keys = "qnYugsrfm?hjkl \t".char_list().map(key => "{key}")
+  for key in keys + [enter, escape, up, down, left, right, ctrl_z] {
+    asking = player.press("q")
+    expect asking.contains(question) and asking.contains("y quits, any other key stays")
+    expect player.press(key) == screen and player.app == app
+
+    // The same goes for keys that arrive together.
+    expect player.press("q" + key) == screen and player.app == app
+  }
+
+  _ = player.press("y")
+  expect not player.session.has_quit()
+  _ = player.press("qy")
+  expect player.session.has_quit()
+}
+
+test "a parade stands still for the question, and then plays on" {
+  var player = Player.new()
+  _ = player.press(enter + "g")
+  before = player.wait(20)
+  asking = player.press("q")
+  expect player.wait(100) == asking
+  expect player.press(" ") == before and not before.contains("paused")
+  expect player.wait(20).contains("0:40 of 11:00")
+}
+
+test "the question outlasts a change in the window's size" {
+  var player = Player.new()
+  before = player.press(enter + "g")
+  _ = player.press("q")
+  for size in [(20, 5), (80, 24)] {
+    player.session.resize(size)
+    expect squeezed(player.wait(5)).contains(question)
+  }
+
+  expect player.press("n") == before
 }

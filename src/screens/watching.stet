@@ -12,8 +12,9 @@ import /src/school { meter }
 pub const frame_time = 50ms
 const wind_seconds = 10
 
-pub fn show(edit play: Play) {
-  handle_events(edit play)
+// A parade that's held stands still without being paused, so afterward it goes on as it was.
+pub fn show(edit play: Play, is_held: Bool) {
+  handle_events(edit play, is_held)
   shown = play.latest().parade
   playback = play.playback
   so_far = play.latest().card.as_of(playback.second)
@@ -54,7 +55,7 @@ pub fn show(edit play: Play) {
   ])
 }
 
-fn handle_events(edit play: Play) {
+fn handle_events(edit play: Play, is_held: Bool) {
   duration = play.latest().parade.duration()
   if chrome.vertical_step() is some(step) { play.playback.follow_by(step, play.season.lineup.size) }
   if ui.is_pressed(:left) or ui.is_pressed(:char('h')) {
@@ -68,7 +69,7 @@ fn handle_events(edit play: Play) {
   if ui.is_pressed(:char(' ')) { play.playback.is_paused = not play.playback.is_paused }
   if ui.is_pressed(:char('f')) { play.playback.is_fast = not play.playback.is_fast }
   if ui.is_pressed(:enter) or ui.is_pressed(:escape) { play.review() }
-  if not play.playback.is_paused and ui.every("frame", frame_time) { play.tick() }
+  if not is_held and not play.playback.is_paused and ui.every("frame", frame_time) { play.tick() }
 }
 
 fn draw_clock(edit frame: Frame, shown: Parade, playback: Playback, score: Int) {
