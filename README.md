@@ -60,6 +60,8 @@ The score:
   story, nor the time.
 - The score is 100 less the points of the marks. Every mark costs something, so only a parade with
   no marks scores 100.
+- A parade that's late, or that tells its story out of sequence, scores under the 95 that wins, and
+  never tops the standings.
 
 The season:
 - Moving and undoing never lose or repeat a group. A change moves just one group, and the season
@@ -68,6 +70,11 @@ The season:
 - Each rehearsal, and carnival night, is the parade of the lineup as it stood, with that parade's own
   scorecard. Going out, moving and undoing leave the earlier ones as they were.
 - The same order always gives the same parade and marks, whatever came before it.
+- A new year keeps the last one's four parades and scorecards as they were, through any moves and
+  undos, until its first rehearsal.
+- Opening that carnival night's scorecard again, choosing a mark, starting its replay or a moment and
+  going back to the lineup leave the lineup, the changes left, the rehearsals and the best score as
+  they were. That the keys do no more than this is only tested.
 
 ### Where the proofs stop
 They're about the parade, the scorecard and the season as the program keeps them, and not about how
@@ -81,13 +88,16 @@ overflow on an absurdly long avenue, which would count as an end.
 - The screens don't ask the season for a fourth change or a fifth parade.
 
 ## What's only tested
-- That each carnival can score 100.
+- That each carnival can score 100, and so can be won.
 - That a parade is marched and scored with no panic, and lasts under half an hour: for every order of
   every carnival, by slow/every_order.stet, which is run by hand. `stet test` tries all 720 orders of
   the first carnival, and shuffles of the others.
 - Paces and stops, and how fast energy is lost or regained.
 - The keys, and everything on the screen. The order, the changes left, the scorecard, our score in
   the standings and the best score are compared with a plain model of a season.
+- That `q` asks on every kind of screen once there's been a parade, that a parade stands still for
+  the question, and that staying changes nothing.
+- That only `f` changes the speed.
 - That the text fits in 80 columns by 24 rows: each screen of one season of each carnival, all of a
   carnival's own text, and every mark that it could give. The street is wider, and scrolls.
 - That the moment of a mark shows the groups that it names, and the judge who gave it.

@@ -54,24 +54,34 @@ pub fn Play.go_out(edit self) {
 }
 
 pub fn Play.watch_from_start(edit self) {
+  claim @season == old @season and @best_score == old @best_score
+
   @playback = Playback { is_fast: @playback.is_fast }
   @screen = :watching
 }
 
 // Stops the parade at the moment when the selected mark was given.
 pub fn Play.watch_mark(edit self) {
+  claim @season == old @season and @best_score == old @best_score
+
   mark = @latest().card.marks.get(@selected_mark) else return
   @playback = Playback { ..@playback, second: mark.second, is_paused: true, focus: mark.place }
   @screen = :watching
 }
 
 pub fn Play.tick(edit self) {
+  claim @season == old @season
+  claim if @season.outings.size < 4 { @best_score == old @best_score }
+
   duration = @latest().parade.duration()
   if @playback.second == duration { @review() } else { @playback.advance(duration) }
 }
 
 // Opens the latest scorecard. The menu doesn't give away a score before this has shown it.
 pub fn Play.review(edit self) {
+  claim @season == old @season
+  claim if @season.outings.size < 4 { @best_score == old @best_score }
+
   if not @season.has_paraded() { return }
   @screen = :scorecard
   if @season.is_over() {
@@ -81,12 +91,18 @@ pub fn Play.review(edit self) {
 }
 
 pub fn Play.select_mark_by(edit self, step: Int) {
+  claim @season == old @season and @best_score == old @best_score
+
   count = @latest().card.marks.size
   if count > 0 { @selected_mark = (@selected_mark + step).floor_mod(count) }
 }
 
 // Leaving carnival night for the first time begins the new year.
 pub fn Play.back_to_lineup(edit self) {
+  claim @season.lineup == old @season.lineup and @best_score == old @best_score
+  claim @season.recent_outings() == (old @season).recent_outings()
+  claim if (old @season).outings.size < 4 { @season == old @season }
+
   if @season.is_over() { @season.start_again() }
   @screen = :lineup
 }

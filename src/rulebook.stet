@@ -84,7 +84,7 @@ spec fn marks_all_tired(marks: [Mark], parade: Parade, judge: Judge, groups: Int
 }
 
 // Among the first `groups` groups, no chapter comes anywhere after a later one.
-spec fn is_in_sequence(lineup: [Group], groups: Int) -> Bool {
+pub spec fn is_in_sequence(lineup: [Group], groups: Int) -> Bool {
   every later in 0..groups {
     every earlier in 0..later {
       if lineup[earlier].chapter is some(first) and lineup[later].chapter is some(second) {

@@ -12,6 +12,14 @@ pub type Outing { pub readonly parade: Parade, pub readonly card: Scorecard }
   claim @parade == march(@parade.lineup, @parade.avenue)
   claim @card == score_parade(@parade)
 
+  // One that's late or out of sequence loses more than a champion can spare.
+  claim if is_late_or_out_of_sequence(@parade) { @card.marks.sum(mark => mark.points) > 5 }
+
+spec fn is_late_or_out_of_sequence(parade: Parade) -> Bool {
+  parade.seconds.size - 1 > parade.avenue.time_limit
+    or not judging.is_in_sequence(parade.lineup, parade.lineup.size)
+}
+
 fn Outing.new(lineup: [Group], avenue: Avenue) -> Outing {
   claim result.parade.lineup == lineup and result.parade.avenue == avenue
 
@@ -39,6 +47,9 @@ pub type Season {
     is_permutation(outing.parade.lineup, @carnival.groups)
       and outing.parade.avenue == @carnival.avenue
   }
+
+  // Last year is kept whole, and only until this year's first rehearsal.
+  claim @last_year.is_empty() or (@last_year.size == 4 and @outings.is_empty())
 
   // After a rehearsal there are three changes at most, and none after the fourth parade.
   claim @outings.size <= 4
@@ -79,6 +90,8 @@ pub fn Season.new(carnival: Carnival) -> Season { Season { carnival, lineup: car
 
 // The outings of the latest year that has had any. The last of them is the latest parade.
 pub fn Season.recent_outings(self) -> [Frozen<Outing>] {
+  claim result == @last_year + @outings
+
   if @outings.is_empty() { @last_year } else { @outings }
 }
 
@@ -115,6 +128,7 @@ pub fn Season.move(edit self, from: Size, to: Size) {
   require from < @lineup.size and to < @lineup.size
   require @can_change()
   claim @lineup == moved(old @lineup, from, to) and @outings == old @outings
+  claim @last_year == old @last_year
   claim @earlier_lineups
     == if from == to { old @earlier_lineups } else { old @earlier_lineups + [old @lineup] }
 
@@ -139,7 +153,7 @@ pub fn moved(lineup: [Group], from: Size, to: Size) -> List<Group> {
 
 // Takes back the latest change since the last outing, if there is one.
 pub fn Season.undo(edit self) {
-  claim @outings == old @outings
+  claim @outings == old @outings and @last_year == old @last_year
   claim if (old @earlier_lineups).is_empty() {
     @earlier_lineups.is_empty() and @lineup == old @lineup
   } else {
@@ -168,6 +182,9 @@ pub fn Season.start_again(edit self) {
   require @is_over()
   claim @outings.is_empty() and @lineup == old @lineup
 
+  // No result is lost.
+  claim @last_year == old @outings
+
   @last_year = replace(edit @outings, [])
 }
 
@@ -189,7 +206,16 @@ pub fn score_to_win() -> Int { rivals[0].score }
 
 // The league table for our score on carnival night, best first. We win a tie.
 pub fn standings(score: Int) -> List<Standing> {
+  claim result.size == 5 and result[0].is_ours == (score >= 95)
+
   var league = copy rivals
   league.insert(0, Standing { school: school.name, score, is_ours: true })
   league.sorted_by(standing => -standing.score)
+}
+
+// A parade that's late, or that tells its story out of sequence, never wins.
+pub proof fn only_on_time_and_in_sequence_wins(outing: Outing) {
+  require is_late_or_out_of_sequence(outing.parade)
+  claim outing.card.score() < score_to_win()
+  claim not standings(outing.card.score())[0].is_ours
 }
