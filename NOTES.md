@@ -4,10 +4,13 @@
 None.
 
 ## Rules that must always hold
-1. My groups never overlap, pass through one another or walk backward.
-2. The same order always gives me the same parade and the same score.
-3. Every point that I lose for a gap names the two groups and the judge who saw it, and that judge
-   really could see that gap. No gap that a judge sees goes unmarked.
+1. No two groups on the avenue come within a meter or pass through one another, and nobody walks
+   backward.
+2. The same order and number always give me the same parade and the same score. With 0, the bay
+   makes no difference.
+3. Every point that I lose for a gap names the judge who saw it and two groups that really were
+   neighbors then, and that judge really could see that gap. No gap that's too wide for a judge who
+   sees it goes unmarked.
 4. My score is 100 less the points on the scorecard. Nothing else is taken off.
 5. However I rearrange them, every group parades exactly once.
 6. After a rehearsal I get my few changes, and no more.
@@ -16,11 +19,27 @@ None.
 9. A parade that's late, or that tells its story out of sequence, never wins.
 10. Looking back at carnival night, or being asked about quitting and staying, never changes my
     lineup, my changes left, my rehearsals or my best score.
+11. The drummers leave the avenue only at the bay, once at most, and come back right behind exactly
+    the groups that I let by. Nobody else changes places.
 
 ## Other rules
 The help screen gives the scoring. Beyond that:
 - A judge sees 15 m each way, and sees a gap if any part of it is in that stretch. Gaps count in
   whole meters, rounded down. Each judge marks each pair of groups once, at the widest that they saw.
+- A gap lies between neighbors on the avenue at that second, so drummers in the bay neither fill one
+  nor are named in one. A judge may mark two gaps ahead of one group, if its neighbor changes.
+- The bay runs from 10 m to 28 m in the first and third carnivals, and from 80 m to 98 m in the second
+  and fourth. The fifth's is out of every judge's sight, and no order wins there without it.
+- The drummers cut their last step short to stop level with the bay, and are off the avenue from that
+  second. Earshot is measured along the avenue from there. If they were leading, the next group leads.
+- While they're in the bay, the last group to go by holds back for nobody, and the one after it stops
+  1 m short of the bay. They're back from the first second when that last group is wholly 1 m or more
+  beyond the bay. The clock waits for them too.
+- The number of groups that the drummers let by is part of the order. It starts at 0, is kept from
+  parade to parade and into a new year, and a replay uses the number that paraded.
+- `b` opens nothing while a group is being carried, or with no changes left. If nobody is behind the
+  drummers, it only says so. While the choice is open, the Drums column is for the order after
+  rejoining.
 - Groups like to be 4 m apart, and bunch up to 1 m. The leader never waits for anyone.
 - Only dancers tire, and only once they've entered the avenue. They recover within earshot of the
   drums. With no energy left they make four fifths of their pace.
@@ -29,9 +48,12 @@ The help screen gives the scoring. Beyond that:
 - A late parade still finishes, and gets one mark for the time: 5 points, plus 1 for each ten seconds
   or part of them. Finishing exactly on the limit isn't late.
 - A score can go below zero, so that the marks always add up.
-- A change is one group moved any distance. Putting it back where it was picked up is free, undo
-  gives a change back, and unused changes don't carry over.
-- "Lost last time" counts a group's tired marks and those for the gap ahead of it, and not the story
+- A change is one group moved any distance, or a different number for the bay. Putting a group back
+  where it was picked up is free, and so is accepting the same number. Undo gives a change back, and
+  unused changes don't carry over.
+- A move that leaves too few groups behind the drummers lowers the number to fit, as part of that one
+  change. Undo restores both.
+- "Lost last time" counts a group's tired marks and those for the gaps ahead of it, and not the story
   or the time.
 - The rival schools always score 95, 90, 80 and 65, and the player wins a tie.
 - Trying a carnival again starts from the last lineup. Seasons and best scores last until the player
