@@ -56,6 +56,7 @@ fn river() -> Carnival {
     avenue: Avenue {
       length: 220 * meter,
       time_limit: 660,
+      bay_start: 10 * meter,
       judges: [
         Judge { name: "Dona Célia", position: 70 * meter, tolerance: 11 },
         Judge { name: "Seu Otávio", position: 160 * meter, tolerance: 10 },
@@ -125,6 +126,7 @@ fn moon() -> Carnival {
     avenue: Avenue {
       length: 280 * meter,
       time_limit: 915,
+      bay_start: 80 * meter,
       judges: [
         Judge { name: "Dona Célia", position: 60 * meter, tolerance: 11 },
         Judge { name: "Seu Otávio", position: 140 * meter, tolerance: 11 },
@@ -203,6 +205,7 @@ fn ants() -> Carnival {
     avenue: Avenue {
       length: 280 * meter,
       time_limit: 930,
+      bay_start: 10 * meter,
       judges: [
         Judge { name: "Seu Otávio", position: 60 * meter, tolerance: 12 },
         Judge { name: "Dona Iara", position: 135 * meter, tolerance: 11 },
@@ -289,6 +292,7 @@ fn firefly() -> Carnival {
     avenue: Avenue {
       length: 280 * meter,
       time_limit: 1020,
+      bay_start: 80 * meter,
       judges: [
         Judge { name: "Dona Célia", position: 60 * meter, tolerance: 11 },
         Judge { name: "Seu Bento", position: 130 * meter, tolerance: 12 },

@@ -210,7 +210,7 @@ pub fn sees_fault(column: Column, judge: Judge, place: Size) -> Bool {
 pub fn meters_seen(column: Column, judge: Judge, place: Size) -> Int {
   is_in_sight = column.marchers[place].front <= judge.position + sight
     and column.marchers[place - 1].back() >= judge.position - sight
-  if is_in_sight { column.gap_before(place) / meter } else { 0 }
+  if is_in_sight { column.gap_between(place - 1, place) / meter } else { 0 }
 }
 
 // Each judge looks at each group's energy once, as it comes level with their box.

@@ -64,7 +64,7 @@ test "the gaps that are marked are just those that a judge could see" (sketches:
   for mark in score_parade(parade).marks {
     :gap(gap) = mark.fault else continue
     expect not marked.has((gap.judge, gap.ahead, gap.behind))
-    expect parade.seconds[mark.second].gap_before(mark.place) / 100 == gap.meters
+    expect parade.seconds[mark.second].gap_between(mark.place - 1, mark.place) / 100 == gap.meters
     marked[(gap.judge, gap.ahead, gap.behind)] = gap.meters
   }
 

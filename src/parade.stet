@@ -1,8 +1,8 @@
 // Marches a lineup down the avenue, a second at a time, and keeps every second for the judges and
-// the screen. A group's place is its index in the lineup, so place 0 leads.
+// the screen. A group's place is its index in the lineup, so place 0 starts in the lead.
 import ./school { Avenue, Group, longest_pause }
 
-part proofs/ending
+part bay, proofs/ending
 
 // The gap that groups like to keep, and the smallest that they can be squeezed into.
 const usual_gap = 400
@@ -26,7 +26,7 @@ pub type Activity = marching | hurrying | holding_back | held_up | performing
 pub data Marcher {
   // Measured from the starting line, so it's negative until the group has entered.
   front: Int,
-  length: Int,
+  length: Size,
   energy: Energy = full_energy,
   activity: Activity = :marching,
   performances: Size = 0,
@@ -36,11 +36,15 @@ pub data Marcher {
 pub fn Marcher.back(self) -> Int { @front - @length }
 pub fn Marcher.middle(self) -> Int { @front - @length / 2 }
 
-// Where everyone is at one second.
-pub type Column { pub readonly marchers: List<Marcher> }
-  // Each group is wholly behind the one before it, by a meter at least.
-  claim every place in 1..@marchers.size {
-    @marchers[place].front + 100 <= @marchers[place - 1].front - @marchers[place - 1].length
+// Where everyone is at one second. There's no detour if the drummers skip the bay.
+pub type Column { pub readonly marchers: List<Marcher>, detour: Detour? }
+  // Each group on the avenue is wholly behind all of those before it, by a meter at least.
+  claim every ahead in 0..@marchers.size {
+    every behind in 0..@marchers.size {
+      if not @is_in_bay(ahead) and not @is_in_bay(behind) and @rank_of(ahead) < @rank_of(behind) {
+        @marchers[behind].front + 100 <= @marchers[ahead].front - @marchers[ahead].length
+      }
+    }
   }
 
 // The column has the lineup's groups, in its order and at their full lengths.
@@ -89,9 +93,9 @@ pub proof fn nobody_overlaps(column: Column, lineup: [Group], ahead: Size, behin
   if ahead + 1 < behind { nobody_overlaps(column, lineup, ahead, behind - 1) }
 }
 
-// The empty stretch between the group at `place` and the one before it.
-pub fn Column.gap_before(self, place: Int) -> Int {
-  @marchers[place - 1].back() - @marchers[place].front
+// The empty stretch between two neighbors.
+pub fn Column.gap_between(self, ahead: Size, behind: Size) -> Int {
+  @marchers[ahead].back() - @marchers[behind].front
 }
 
 // How far the group at `place` is from the nearest drummers, or none if the lineup has none.
@@ -116,6 +120,8 @@ pub fn Column.distance_to_drums(self, lineup: [Group], place: Int) -> Int? {
 // Only `march` makes one, so the judges and the screen can rely on these claims.
 pub type Parade {
   pub readonly lineup: List<Group>,
+  // How many groups the drummers let by.
+  pub readonly let_by: Size,
   pub readonly avenue: Avenue,
   pub readonly seconds: List<Column>,
 }
@@ -142,8 +148,9 @@ pub fn Parade.arrival(self, place: Size, position: Int) -> Size {
 }
 
 // With no ports, this can't read a clock or roll a die: its arguments alone decide the parade.
-pub fn march(lineup: [Group], avenue: Avenue) -> Parade uses nothing {
-  claim result.lineup == lineup and result.avenue == avenue
+pub fn march(lineup: [Group], avenue: Avenue, let_by: Size = 0) -> Parade uses nothing {
+  require let_by <= school.groups_behind_drummers(lineup)
+  claim result.lineup == lineup and result.let_by == let_by and result.avenue == avenue
 
   // Every parade ends. proofs/ending.stet says why.
   claim terminates
@@ -161,7 +168,7 @@ pub fn march(lineup: [Group], avenue: Avenue) -> Parade uses nothing {
     }
   }
 
-  var seconds = List<Column>(), column = line_up(lineup)
+  var seconds = List<Column>(), column = line_up(lineup, let_by)
   while column.marchers.any(marcher => marcher.back() < avenue.length) {
     decreases column.work_left(lineup, avenue)
 
@@ -172,11 +179,12 @@ pub fn march(lineup: [Group], avenue: Avenue) -> Parade uses nothing {
   }
 
   seconds.push(column)
-  Parade { lineup, avenue, seconds }
+  Parade { lineup, let_by, avenue, seconds }
 }
 
 // The column as it waits behind the starting line.
-pub fn line_up(lineup: [Group]) -> Column {
+pub fn line_up(lineup: [Group], let_by: Size = 0) -> Column {
+  require let_by <= school.groups_behind_drummers(lineup)
   claim result.is_of(lineup)
   claim every marcher in result.marchers { marcher.energy == 10_000 }
 
@@ -186,7 +194,7 @@ pub fn line_up(lineup: [Group]) -> Column {
     marchers.push(Marcher { front, length: group.kind.length })
   }
 
-  Column { marchers }
+  Column { marchers, detour: plan_detour(lineup, let_by) }
 }
 
 // Groups move from the front to the back, so each one sees the room that has just been made for it.
@@ -198,23 +206,19 @@ fn Column.after_a_second(self, lineup: [Group], avenue: Avenue) -> Column {
     @keeps_going(place, result.marchers[place], lineup, avenue)
   }
 
-  var marchers = List<Marcher>()
-  for place, marcher in @marchers {
-    invariant every done in 0..place { @keeps_going(done, marchers[done], lineup, avenue) }
-    invariant every done in 0..place {
-      marchers[done].length == @marchers[done].length
-        and marchers[done].front >= @marchers[done].front
-    }
-
-    group = lineup[place]
-    room = marchers.last().map(ahead => ahead.back() - marcher.front)
-    gap_behind = if place + 1 < @marchers.size { @gap_before(place + 1) } else { 0 }
-    step = choose_step(group, marcher.energy, room, gap_behind)
+  var marchers = copy @marchers
+  for rank in 0..@marchers.size {
+    place = @place_at(rank)
+    (group, marcher) = (lineup[place], @marchers[place])
+    room = @ahead_of(place).map(ahead => marchers[ahead].back() - marcher.front)
+    var step = choose_step(group, marcher.energy, room, @gap_to_share(place))
+    if @stop_line(place, avenue) is some(line) { step = step.at_most(line - marcher.front) }
     energy = marcher.next_energy(group, @distance_to_drums(lineup, place))
-    marchers.push(Marcher { ..marcher.stepped(group, step, avenue), energy })
+    marchers[place] = Marcher { ..marcher.stepped(group, step, avenue), energy }
   }
 
-  Column { marchers }
+  detour = @detour.map(detour => Detour { ..detour, stage: detour.next_stage(marchers, avenue) })
+  Column { marchers, detour }
 }
 
 // Only dancers tire, and only once they've entered the avenue.
@@ -231,6 +235,11 @@ fn tired_pace(fresh_pace: Int, energy: Energy) -> Int {
 }
 
 data Step { stride: Size, activity: Activity }
+
+fn Step.at_most(self, stride: Size) -> Step {
+  if @stride <= stride { return self }
+  Step { stride, activity: if stride <= shuffle { :held_up } else { :marching } }
+}
 
 // `room` is the distance to the group ahead, or none for the leader, who sets the pace.
 fn choose_step(group: Group, energy: Energy, room: Int?, gap_behind: Int) -> Step {

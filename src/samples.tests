@@ -1,4 +1,5 @@
 // Small groups and avenues for tests.
+import ./parade { Parade }
 import ./school { Avenue, Chapter, Group, Judge, Kind, Pause, Weight }
 
 pub fn wing(name: Str, weight: Weight = :light, chapter: Chapter? = none) -> Group {
@@ -13,11 +14,12 @@ pub fn performers(name: Str, pause: Pause) -> Group {
 
 pub fn drummers() -> Group { Group { name: "Drums", kind: :drummers, weight: :light } }
 
-// It's 150 meters long, with one judge, Ana, at 50 meters.
+// It's 150 meters long, with one judge, Ana, at 50 meters. Its bay runs from 70 meters to 88.
 pub fn avenue() -> Avenue {
   Avenue {
     length: 15_000,
     time_limit: 3600,
+    bay_start: 7000,
     judges: [Judge { name: "Ana", position: 5000, tolerance: 10 }],
   }
 }
@@ -46,4 +48,18 @@ pub fn lineup_of(sketches: Sketches) -> List<Group> {
       pause: if kind is :performers { stop } else { 0 },
     }
   })
+}
+
+// The bay can be anywhere beside the sample avenues, even right at the start or the finish.
+type BayStart = Int where 0 <= it <= 13_200
+
+// What a test generates to stand for a parade in which the drummers may use the bay.
+pub data Plan { before: Sketches, after: Sketches, let_by: u8, bay_start: BayStart }
+
+// Marches the groups before the drummers, the drummers and the groups after them, past two judges.
+pub fn Plan.march(self) -> Parade {
+  drums = Sketch { kind: :drummers, weight: :medium, chapter: none, stop: 1 }
+  lineup = lineup_of(@before.first_items(4) + [drums] + @after.first_items(5))
+  on = Avenue { ..avenue_of_two_judges(), bay_start: @bay_start }
+  parade.march(lineup, on, @let_by % (school.groups_behind_drummers(lineup) + 1))
 }

@@ -39,6 +39,18 @@ pub data Group {
   look: Look = Look {},
 } where (pause > 0) == (kind is :performers), "performers stop, and nobody else does"
 
+// Each carnival has one set of drummers. If a lineup had more, the first would be the ones who may
+// use the bay.
+pub fn drummers_place(lineup: [Group]) -> Size? {
+  lineup.find_where(group => group.kind is :drummers)
+}
+
+// The most groups that the drummers can let by.
+pub fn groups_behind_drummers(lineup: [Group]) -> Size {
+  place = drummers_place(lineup) else return 0
+  lineup.size - 1 - place
+}
+
 pub data Judge {
   name: Text,
   // How far the judge's box is from the starting line.
@@ -47,14 +59,20 @@ pub data Judge {
   tolerance: Size,
 }
 
+// The drummers fill it exactly.
+pub const bay_length = 18 * meter
+
 // Performers take the judges in turn, and a mark knows its judge by name.
-pub data Avenue { length: Size, time_limit: Size, judges: List<Judge> }
+pub data Avenue { length: Size, time_limit: Size, bay_start: Size, judges: List<Judge> }
   where judges.all(judge => 0 < judge.position < length), "every group has to pass every judge",
     every later, judge in judges {
       judges[..later].all(
         earlier => earlier.position < judge.position and earlier.name != judge.name
       )
-    }, "the judges are listed in order, and no two have the same name"
+    }, "the judges are listed in order, and no two have the same name",
+    bay_start + bay_length <= length, "the bay is between the start and the finish"
+
+pub fn Avenue.bay_end(self) -> Int { @bay_start + bay_length }
 
 pub data Carnival {
   theme: Text,

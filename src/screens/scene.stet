@@ -138,7 +138,7 @@ fn draw_judge(edit frame: Frame, camera: Camera, judge: Judge, column: Column) {
 
 // Measures a gap once there's room to write in it.
 fn draw_gap(edit frame: Frame, camera: Camera, avenue: Avenue, column: Column, place: Size) {
-  meters = column.gap_before(place) / meter
+  meters = column.gap_between(place - 1, place) / meter
   if meters < 8 { return }
 
   left = camera.column_of(column.marchers[place].front)

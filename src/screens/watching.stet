@@ -95,7 +95,10 @@ fn draw_focus(edit frame: Frame, shown: Parade, playback: Playback) {
   marcher = column.marchers[place]
 
   var line = "{group.name}: {doing(marcher.activity)}"
-  if place > 0 { line.add(", {column.gap_before(place) / meter} m gap ahead") }
+  if place > 0 {
+    line.add(", {column.gap_between(place - 1, place) / meter} m gap ahead")
+  }
+
   if group.kind.is_dancing and column.distance_to_drums(shown.lineup, place) is some(distance) {
     line.add(", energy {100 * marcher.energy / parade.full_energy}%, drums {distance / meter} m")
   }

@@ -1,0 +1,70 @@
+// The drummers' way through the bay, and who is next to whom on the avenue because of it.
+//
+// A group keeps its place for the whole parade. Its rank is where it comes in the column at one
+// second, which differs from its place only once the drummers have rejoined.
+part of parade
+
+pub type Stage = coming | playing | rejoined
+
+// The drummers wait in the bay for the groups after them, up to the one at `last_by`.
+pub data Detour { drummers: Size, last_by: Size, stage: Stage = :coming }
+
+fn plan_detour(lineup: [Group], let_by: Size) -> Detour? {
+  if let_by == 0 { return none }
+  drummers = try school.drummers_place(lineup)
+  Detour { drummers, last_by: drummers + let_by }
+}
+
+// The stage that it has reached, now that everyone has taken a step.
+fn Detour.next_stage(self, marchers: [Marcher], avenue: Avenue) -> Stage {
+  match @stage {
+    :coming if marchers[@drummers].front == avenue.bay_end() => :playing
+    :playing if marchers[@last_by].back() >= avenue.bay_end() + tightest_gap => :rejoined
+    else => @stage
+  }
+}
+
+pub fn Column.is_in_bay(self, place: Int) -> Bool {
+  @detour is some(detour) and detour.stage is :playing and place == detour.drummers
+}
+
+pub fn Column.rank_of(self, place: Int) -> Int {
+  some(Detour { drummers, last_by, stage: :rejoined }) = @detour else return place
+  if place == drummers { last_by } else if drummers < place <= last_by { place - 1 } else { place }
+}
+
+pub fn Column.place_at(self, rank: Int) -> Int {
+  some(Detour { drummers, last_by, stage: :rejoined }) = @detour else return rank
+  if rank == last_by { drummers } else if drummers <= rank < last_by { rank + 1 } else { rank }
+}
+
+// The place of the next group along the avenue. The leader has none, and nor do drummers in the
+// bay.
+pub fn Column.ahead_of(self, place: Size) -> Size? { @neighbor(place, -1) }
+
+fn Column.behind(self, place: Size) -> Size? { @neighbor(place, 1) }
+
+fn Column.neighbor(self, place: Size, direction: Int) -> Size? {
+  if @is_in_bay(place) { return none }
+  var rank = @rank_of(place) + direction
+  if @is_in_bay(@place_at(rank)) { rank += direction }
+  if 0 <= rank < @marchers.size { @place_at(rank) } else { none }
+}
+
+// The last group to go by can't hold back for the next one, which is waiting for it to clear the
+// bay.
+fn Column.gap_to_share(self, place: Size) -> Int {
+  if @detour is some(detour) and detour.stage is :playing and place == detour.last_by { return 0 }
+  behind = @behind(place) else return 0
+  @gap_between(place, behind)
+}
+
+// How far along the avenue the bay lets this group go for now, or none if it's no obstacle.
+fn Column.stop_line(self, place: Size, avenue: Avenue) -> Int? {
+  detour = try @detour
+  match detour.stage {
+    :coming | :playing if place == detour.drummers => avenue.bay_end()
+    :playing if place == detour.last_by + 1 => avenue.bay_start - tightest_gap
+    else => none
+  }
+}
