@@ -51,6 +51,26 @@ fn Column.neighbor(self, place: Size, direction: Int) -> Size? {
   if 0 <= rank < @marchers.size { @place_at(rank) } else { none }
 }
 
+// The place of the group that brings up the rear.
+pub fn Column.tail(self) -> Size { @place_at(@marchers.size - 1) }
+
+pub data Pair { ahead: Size, behind: Size }
+
+// Every two groups that were ever neighbors on the avenue, once each.
+pub fn Parade.neighbors(self) -> List<Pair> {
+  var pairs = List<Pair>()
+  for behind in 0..@lineup.size {
+    var aheads = List<Size>()
+    for column in @seconds {
+      if column.ahead_of(behind) is some(ahead) { aheads.push_unique(ahead) }
+    }
+
+    for ahead in aheads { pairs.push(Pair { ahead, behind }) }
+  }
+
+  pairs
+}
+
 // The last group to go by can't hold back for the next one, which is waiting for it to clear the
 // bay.
 fn Column.gap_to_share(self, place: Size) -> Int {

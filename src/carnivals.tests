@@ -85,13 +85,13 @@ test "a shuffled order of any carnival gets to the end" (seed: u32) {
 }
 
 // The parade of a carnival's groups in this order, which is their names from first to last.
-fn parade_of(carnival: Carnival, order: Str) -> Parade {
+fn parade_of(carnival: Carnival, order: Str, let_by: Size = 0) -> Parade {
   lineup = order.split_text(", ").map(name => {
     copy (carnival.groups.first_where(group => group.name == name) else panic("no {name}"))
   })
 
   expect lineup.size == carnival.groups.size
-  march(lineup, carnival.avenue)
+  march(lineup, carnival.avenue, let_by)
 }
 
 test "one chapter back is enough to lose" {
@@ -147,4 +147,83 @@ test "a flawless parade that's 49 seconds late is only second, on a tie" {
 
   league = season.standings(90)
   expect league[1].is_ours and league[2].school == "Mocidade do Cais Velho"
+}
+
+// When the drummers are in the bay and when the parade ends, each mark, and the score.
+fn report_of(carnival: Carnival, order: Str, let_by: Size) -> List<Text> {
+  parade = parade_of(carnival, order, let_by)
+  drummers = school.drummers_place(parade.lineup) else panic("no drummers")
+  card = score_parade(parade)
+  pulls_in = parade.seconds.find_where(column => column.is_in_bay(drummers)) else panic("no stay")
+  rejoins = pulls_in + parade.seconds.count(column => column.is_in_bay(drummers))
+  times = "bay {clock(pulls_in)} to {clock(rejoins)}, ends {clock(parade.duration())}"
+  ["{times}, scores {card.score()}"]
+    + card.marks.map(mark => "{clock(mark.second)} -{mark.points} {mark.reason()}")
+}
+
+fn finishing_order(parade: Parade) -> Text {
+  end = parade.seconds[parade.duration()]
+  List
+    .filled_by(parade.lineup.size, place => (-end.marchers[place].front, parade.lineup[place].name))
+    .sorted()
+    .map(((_, name)) => name)
+    .join(", ")
+}
+
+test "letting one group by turns 85 into a win" {
+  order = "Raindrops, Paddle Steamer, Leaping Fish, Drummers, Whirlpool, Coral Queens"
+  expect score_parade(parade_of(all[0], order)).score() == 85
+  expect report_of(all[0], order, 1) == [
+    "bay 2:35 to 3:14, ends 10:34, scores 99",
+    "2:51 -1 Dona Célia saw 12 m between Paddle Steamer and Leaping Fish",
+  ]
+  expect finishing_order(parade_of(all[0], order, 1)).ends_with("Whirlpool, Drummers, Coral Queens")
+}
+
+test "the hole that the drummers leave is a gap between the groups on either side" {
+  order = "Raindrops, Drummers, Paddle Steamer, Leaping Fish, Whirlpool, Coral Queens"
+  report = report_of(all[0], order, 3)
+  expect report[0].ends_with("ends 10:26, scores 92")
+  expect report[1..] == ["2:05 -8 Dona Célia saw 19 m between Raindrops and Paddle Steamer"]
+}
+
+test "leading drummers hand over the lead, and then nobody is tired" {
+  order = "Drummers, Lamplighters, Full Moon, Fruit Sellers, Alley Cats, Sleepwalkers, "
+    + "Flag Couple, Great Rooster"
+  without = score_parade(parade_of(all[1], order))
+  expect without.score() == 85 and without.marks.count(mark => mark.fault is :flat(_, _)) == 6
+
+  report = report_of(all[1], order, 2)
+  expect report.size == 2 and report[0] == "bay 3:16 to 5:10, ends 14:40, scores 99"
+  expect report[1].ends_with("-1 Dona Iara saw 11 m between Fruit Sellers and Alley Cats")
+  for second, column in parade_of(all[1], order, 2).seconds {
+    expect (column.ahead_of(1) is none) == (second >= 3 * 60 + 16)
+  }
+}
+
+test "one judge may mark two gaps ahead of one group" {
+  order = "Lamplighters, Full Moon, Fruit Sellers, Drummers, Alley Cats, Great Rooster, "
+    + "Sleepwalkers, Flag Couple"
+  card = score_parade(parade_of(all[1], order, 1))
+  expect card.score() == 75
+  expect card.marks.map(mark => "-{mark.points} {mark.reason()}") == [
+    "-3 Dona Célia saw 14 m between Drummers and Alley Cats",
+    "-10 Dona Célia saw 37 m between Fruit Sellers and Alley Cats",
+    "-5 Seu Otávio saw 16 m between Full Moon and Fruit Sellers",
+    "-7 The parade ran 0:19 over its time",
+  ]
+}
+
+test "drummers who let everyone by finish last, and can make the parade late" {
+  order = "Flag Couple, Full Moon, Drummers, Lamplighters, Fruit Sellers, Alley Cats, "
+    + "Sleepwalkers, Great Rooster"
+  expect summary_of(all[1], order) == "14:37, , scores 100"
+  expect report_of(all[1], order, 1)[0].ends_with("ends 14:45, scores 100")
+
+  report = report_of(all[1], order, 5)
+  expect report[0].ends_with("ends 15:45, scores 92")
+  expect report[1..] == ["15:45 -8 The parade ran 0:30 over its time"]
+  parade = parade_of(all[1], order, 5)
+  expect finishing_order(parade).ends_with("Drummers")
+  expect parade.lineup[score_parade(parade).marks[0].place].name == "Drummers"
 }

@@ -1,5 +1,5 @@
 // Turns a parade into a scorecard. The score is perfect until a mark takes points off it.
-import ./parade { Column, Parade, full_energy }
+import ./parade { Column, Pair, Parade, full_energy }
 import ./school { Group, Judge, meter }
 
 part rulebook
@@ -17,7 +17,7 @@ pub const points_for_each_chapter_back = 6
 pub const points_for_being_late = 5
 pub const late_seconds_for_each_point = 10
 
-pub data Gap { judge: Text, ahead: Text, behind: Text, meters: Int }
+pub data Gap { judge: Text, ahead: Text, ahead_place: Size, behind: Text, meters: Int }
 
 pub type Fault =
   | gap(Gap)
@@ -81,9 +81,7 @@ pub fn score_parade(parade: Parade) -> Scorecard uses nothing {
   }
 
   // No gap that a judge sees goes unmarked.
-  claim every judge in parade.avenue.judges {
-    marks_all_seen(result.marks, parade, judge, parade.lineup.size)
-  }
+  claim every judge in parade.avenue.judges { marks_all_seen(result.marks, parade, judge) }
 
   // A judge marks a group as tired exactly when it goes by them with under half of its energy.
   claim every mark in result.marks {
@@ -133,84 +131,84 @@ pub fn score_parade(parade: Parade) -> Scorecard uses nothing {
   Scorecard { marks: marks.sorted_by(mark => mark.second) }
 }
 
-// Each judge marks each gap once, at the widest that they saw it.
+// Each judge marks each pair of neighbors once, at the widest that they saw the gap between them.
 fn gap_marks(parade: Parade) -> List<Mark> {
   claim has_no_repeats(result)
   claim every mark in result {
     any judge in parade.avenue.judges { reports(mark, parade, judge) }
   }
 
-  claim every judge in parade.avenue.judges {
-    marks_all_seen(result, parade, judge, parade.lineup.size)
-  }
+  claim every judge in parade.avenue.judges { marks_all_seen(result, parade, judge) }
 
+  pairs = parade.neighbors()
   var marks = List<Mark>()
   for done, judge in parade.avenue.judges {
     invariant every mark in marks {
       any earlier in parade.avenue.judges[..done] { reports(mark, parade, earlier) }
     }
 
-    marks.append(gap_marks_of(parade, judge))
+    marks.append(gap_marks_of(parade, judge, pairs))
   }
 
   marks
 }
 
-fn gap_marks_of(parade: Parade, judge: Judge) -> List<Mark> {
+fn gap_marks_of(parade: Parade, judge: Judge, pairs: [Pair]) -> List<Mark> {
   claim every mark in result { reports(mark, parade, judge) }
   claim has_no_repeats(result)
-  claim marks_all_seen(result, parade, judge, parade.lineup.size)
+  claim marks_all_seen(result, parade, judge)
 
   var marks = List<Mark>()
-  for place in 1..parade.lineup.size {
-    invariant every mark in marks { mark.place < place }
-
-    if gap_mark(parade, judge, place) is some(mark) { marks.push(mark) }
+  for pair in pairs {
+    if gap_mark(parade, judge, pair) is some(mark) { marks.push(mark) }
   }
 
   marks
 }
 
-fn gap_mark(parade: Parade, judge: Judge, place: Size) -> Mark? {
-  proved require 1 <= place < parade.lineup.size
+fn gap_mark(parade: Parade, judge: Judge, pair: Pair) -> Mark? {
   claim if result is some(mark) {
-    mark.place == place and reports(mark, parade, judge)
+    is_about(mark, pair.ahead, pair.behind) and reports(mark, parade, judge)
   } else {
-    not is_ever_seen(parade, judge, place)
+    not is_ever_seen(parade, judge, pair.ahead, pair.behind)
   }
 
   var meters = 0, widest_at: Size = 0
   for second, column in parade.seconds {
-    seen = meters_seen(column, judge, place)
+    seen = meters_seen(column, judge, pair)
     if seen > meters { (meters, widest_at) = (seen, second) }
   }
 
   if meters <= judge.tolerance { return none }
 
-  ahead = parade.lineup[place - 1].name
-  behind = parade.lineup[place].name
+  ahead = parade.lineup[pair.ahead].name
+  behind = parade.lineup[pair.behind].name
   Mark {
-    fault: :gap(Gap { judge: judge.name, ahead, behind, meters }),
+    fault: :gap(Gap { judge: judge.name, ahead, ahead_place: pair.ahead, behind, meters }),
     points: min(meters - judge.tolerance, most_points_for_a_gap),
     second: widest_at,
-    place,
+    place: pair.behind,
   }
 }
 
+// Whether the judge objects to the gap just ahead of the group at `place`.
 pub fn sees_fault(column: Column, judge: Judge, place: Size) -> Bool {
-  require 1 <= place < column.marchers.size
+  require place < column.marchers.size
 
   // The judges on the screen object to just the gaps that they mark.
-  claim result == objects(judge, column, place)
+  claim result == any ahead in 0..column.marchers.size { objects(judge, column, ahead, place) }
 
-  meters_seen(column, judge, place) > judge.tolerance
+  ahead = column.ahead_of(place) else return false
+  meters_seen(column, judge, Pair { ahead, behind: place }) > judge.tolerance
 }
 
-// The width of the gap before `place` in whole meters, or 0 if no part of it is in sight.
-pub fn meters_seen(column: Column, judge: Judge, place: Size) -> Int {
-  is_in_sight = column.marchers[place].front <= judge.position + sight
-    and column.marchers[place - 1].back() >= judge.position - sight
-  if is_in_sight { column.gap_between(place - 1, place) / meter } else { 0 }
+// The width of the pair's gap in whole meters, or 0 if no part of it is in sight, or if they aren't
+// neighbors at this second.
+fn meters_seen(column: Column, judge: Judge, pair: Pair) -> Int {
+  is_seen = column.marchers[pair.behind].front <= judge.position + sight
+    and column.marchers[pair.ahead].back() >= judge.position - sight
+    and column.ahead_of(pair.behind) == pair.ahead
+  if is_seen { column.gap_between(pair.ahead, pair.behind) / meter } else { 0 }
 }
 
 // Each judge looks at each group's energy once, as it comes level with their box.
@@ -336,7 +334,7 @@ fn late_marks(parade: Parade) -> List<Mark> {
       fault: :late(overtime),
       points,
       second: parade.duration(),
-      place: parade.lineup.size - 1,
+      place: parade.seconds[parade.duration()].tail(),
     },
   ]
 }

@@ -1,6 +1,6 @@
 import ./parade { march }
 import ./samples {
-  Sketches, avenue, avenue_of_two_judges, drummers, float, lineup_of, performers, wing,
+  Plan, Sketches, avenue, avenue_of_two_judges, drummers, float, lineup_of, performers, wing,
 }
 import ./school { Avenue, Group }
 
@@ -32,23 +32,29 @@ test "a gap at a judge's limit is free, and no gap costs more than ten points" {
 test "a gap that opens where no judge can see it is free" {
   // The gap opens at 55 meters, and has closed long before 120.
   parade = march([float("A"), performers("B", 30)], avenue())
-  expect gap_mark(parade, Judge { name: "Near", position: 4000, tolerance: 10 }, 1) is not none
-  expect gap_mark(parade, Judge { name: "Early", position: 3900, tolerance: 10 }, 1) is none
-  expect gap_mark(parade, Judge { name: "Late", position: 12_000, tolerance: 10 }, 1) is none
+  pair = Pair { ahead: 0, behind: 1 }
+  expect gap_mark(parade, Judge { name: "Near", position: 4000, tolerance: 10 }, pair) is not none
+  expect gap_mark(parade, Judge { name: "Early", position: 3900, tolerance: 10 }, pair) is none
+  expect gap_mark(parade, Judge { name: "Late", position: 12_000, tolerance: 10 }, pair) is none
 }
 
 // Walks each judge's 30 meters of avenue a meter at a time, looking for empty road.
 fn gaps_by_looking(parade: Parade) -> Map<(Text, Text, Text), Int> {
   var widest = Map<(Text, Text, Text), Int>()
   for column in parade.seconds {
-    for place in 1..parade.lineup.size {
-      from = column.marchers[place].front
-      to = column.marchers[place - 1].front - parade.lineup[place - 1].kind.length
+    file = List
+      .filled_by(parade.lineup.size, place => Size(place))
+      .filter(place => not column.is_in_bay(place))
+      .sorted_by(place => -column.marchers[place].front)
+    for at in 1..file.size {
+      (ahead, behind) = (file[at - 1], file[at])
+      from = column.marchers[behind].front
+      to = column.marchers[ahead].front - parade.lineup[ahead].kind.length
       for judge in parade.avenue.judges {
         if to - from < (judge.tolerance + 1) * 100 { continue }
         for step in -15..=15 {
           if not (from <= judge.position + step * 100 <= to) { continue }
-          key = (judge.name, parade.lineup[place - 1].name, parade.lineup[place].name)
+          key = (judge.name, parade.lineup[ahead].name, parade.lineup[behind].name)
           widest[key] = max(widest.get(key) else 0, (to - from) / 100)
         }
       }
@@ -58,17 +64,30 @@ fn gaps_by_looking(parade: Parade) -> Map<(Text, Text, Text), Int> {
   widest
 }
 
-test "the gaps that are marked are just those that a judge could see" (sketches: Sketches) {
-  parade = march(lineup_of(sketches), avenue_of_two_judges())
+fn check_gap_marks(parade: Parade) {
   var marked = Map<(Text, Text, Text), Int>()
   for mark in score_parade(parade).marks {
     :gap(gap) = mark.fault else continue
     expect not marked.has((gap.judge, gap.ahead, gap.behind))
-    expect parade.seconds[mark.second].gap_between(mark.place - 1, mark.place) / 100 == gap.meters
+    expect parade.seconds[mark.second].gap_between(gap.ahead_place, mark.place) / 100 == gap.meters
     marked[(gap.judge, gap.ahead, gap.behind)] = gap.meters
   }
 
   expect marked == gaps_by_looking(parade)
+}
+
+test "the gaps that are marked are just those that a judge could see" (sketches: Sketches) {
+  check_gap_marks(march(lineup_of(sketches), avenue_of_two_judges()))
+}
+
+test "with the bay, gaps are between those who are neighbors on the avenue then" (plan: Plan) {
+  check_gap_marks(plan.march())
+}
+
+test "drummers in the bay don't fill the gap beside them, and aren't named in it" {
+  lineup = [float("A"), drummers(), float("B")]
+  card = score_parade(march(lineup, Avenue { ..avenue(), bay_start: 4000 }, let_by: 1))
+  expect card.marks.map(mark => mark.reason()) == ["Ana saw 26 m between A and B"]
 }
 
 test "each judge marks dancers who have run out of energy by then" {

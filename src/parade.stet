@@ -53,6 +53,25 @@ pub spec fn Column.is_of(self, lineup: [Group]) -> Bool {
     and every place in 0..lineup.size { @marchers[place].length == lineup[place].kind.length }
 }
 
+// Both groups are on the avenue, one behind the other, with nobody on the avenue between them.
+pub spec fn Column.are_neighbors(self, ahead: Int, behind: Int) -> Bool {
+  @is_on_avenue(ahead)
+    and @is_on_avenue(behind)
+    and @marchers[behind].front < @marchers[ahead].front
+    and every other in 0..@marchers.size {
+      not (@is_on_avenue(other)
+        and @marchers[behind].front < @marchers[other].front < @marchers[ahead].front)
+    }
+}
+
+pub spec fn Column.is_hindmost(self, place: Int) -> Bool {
+  @is_on_avenue(place) and every marcher in @marchers { @marchers[place].front <= marcher.front }
+}
+
+spec fn Column.is_on_avenue(self, place: Int) -> Bool {
+  0 <= place < @marchers.size and not @is_in_bay(place)
+}
+
 spec fn Column.is_no_farther_than(self, later: Column) -> Bool {
   @marchers.size == later.marchers.size
     and every place in 0..@marchers.size { @marchers[place].front <= later.marchers[place].front }

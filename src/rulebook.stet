@@ -2,46 +2,58 @@
 // that apply them, so that one slip can't change both.
 part of judging
 
-spec fn empty_road(column: Column, place: Int) -> Int {
-  column.marchers[place - 1].front
-    - column.marchers[place - 1].length
-    - column.marchers[place].front
+spec fn empty_road(column: Column, ahead: Int, behind: Int) -> Int {
+  column.marchers[ahead].front - column.marchers[ahead].length - column.marchers[behind].front
 }
 
-// Some of the gap before `place` is within 15 meters of the judge, and it's at least a meter too
-// wide.
-spec fn objects(judge: Judge, column: Column, place: Int) -> Bool {
-  from = column.marchers[place].front
-  width = empty_road(column, place)
+// They're neighbors, some of the gap between them is within 15 meters of the judge, and it's at
+// least a meter too wide.
+spec fn objects(judge: Judge, column: Column, ahead: Int, behind: Int) -> Bool {
+  if not column.are_neighbors(ahead, behind) { return false }
+
+  from = column.marchers[behind].front
+  width = empty_road(column, ahead, behind)
   width >= 100 * (judge.tolerance + 1) and from - 1500 <= judge.position <= from + width + 1500
 }
 
-// The mark names this judge and two neighbors, and gives the widest gap that the judge saw between
-// them.
+// The mark names this judge and two groups that were neighbors then, and gives the widest gap that
+// the judge saw between them.
 spec fn reports(mark: Mark, parade: Parade, judge: Judge) -> Bool {
-  mark.fault is :gap(gap)
-    and 1 <= mark.place < parade.lineup.size
+  :gap(gap) = mark.fault else return false
+  (ahead, behind) = (gap.ahead_place, mark.place)
+  ahead < parade.lineup.size
+    and behind < parade.lineup.size
     and mark.second < parade.seconds.size
     and gap.judge == judge.name
-    and gap.ahead == parade.lineup[mark.place - 1].name
-    and gap.behind == parade.lineup[mark.place].name
-    and objects(judge, parade.seconds[mark.second], mark.place)
-    and gap.meters == empty_road(parade.seconds[mark.second], mark.place) / 100
+    and gap.ahead == parade.lineup[ahead].name
+    and gap.behind == parade.lineup[behind].name
+    and objects(judge, parade.seconds[mark.second], ahead, behind)
+    and gap.meters == empty_road(parade.seconds[mark.second], ahead, behind) / 100
     and mark.points == min(gap.meters - judge.tolerance, 10)
     and every column in parade.seconds {
-      if objects(judge, column, mark.place) { empty_road(column, mark.place) / 100 <= gap.meters }
+      if objects(judge, column, ahead, behind) {
+        empty_road(column, ahead, behind) / 100 <= gap.meters
+      }
     }
 }
 
-spec fn is_ever_seen(parade: Parade, judge: Judge, place: Int) -> Bool {
-  any column in parade.seconds { objects(judge, column, place) }
+spec fn is_ever_seen(parade: Parade, judge: Judge, ahead: Int, behind: Int) -> Bool {
+  any column in parade.seconds { objects(judge, column, ahead, behind) }
 }
 
-// Each gap that the judge ever saw among the first `groups` groups has a mark from that judge.
-spec fn marks_all_seen(marks: [Mark], parade: Parade, judge: Judge, groups: Int) -> Bool {
-  every place in 1..groups {
-    if is_ever_seen(parade, judge, place) {
-      any mark in marks { mark.place == place and reports(mark, parade, judge) }
+spec fn is_about(mark: Mark, ahead: Int, behind: Int) -> Bool {
+  mark.fault is :gap(gap) and gap.ahead_place == ahead and mark.place == behind
+}
+
+// Each gap that the judge ever saw, between any two groups, has a mark from that judge.
+spec fn marks_all_seen(marks: [Mark], parade: Parade, judge: Judge) -> Bool {
+  every ahead in 0..parade.lineup.size {
+    every behind in 0..parade.lineup.size {
+      if is_ever_seen(parade, judge, ahead, behind) {
+        any mark in marks {
+          is_about(mark, ahead, behind) and reports(mark, parade, judge)
+        }
+      }
     }
   }
 }
@@ -131,7 +143,7 @@ spec fn marks_all_setbacks(marks: [Mark], parade: Parade, groups: Int) -> Bool {
 spec fn reports_overtime(mark: Mark, parade: Parade) -> Bool {
   mark.fault is :late(overtime)
     and mark.second == parade.seconds.size - 1
-    and mark.place == parade.lineup.size - 1
+    and parade.seconds[mark.second].is_hindmost(mark.place)
     and overtime == mark.second - parade.avenue.time_limit
     and overtime > 0
     and 10 * (mark.points - 6) < overtime <= 10 * (mark.points - 5)
@@ -140,8 +152,9 @@ spec fn reports_overtime(mark: Mark, parade: Parade) -> Bool {
 // Both marks are for the same thing, whatever moment or cost they give.
 spec fn is_repeat(mark: Mark, other: Mark) -> Bool {
   match mark.fault {
-    :gap(gap) =>
-      other.fault is :gap(again) and again.judge == gap.judge and other.place == mark.place
+    :gap(gap) => other.fault is :gap(again)
+      and again.judge == gap.judge
+      and is_about(other, gap.ahead_place, mark.place)
     :flat(judge, _) =>
       other.fault is :flat(again, _) and again == judge and other.place == mark.place
     :story(_, _) => other.fault is :story(_, _) and other.place == mark.place

@@ -19,6 +19,7 @@ test "any mark that a carnival could give fits in 80 columns, and so does its ad
         faults.push(:gap(Gap {
           judge: judge.name,
           ahead: ahead.name,
+          ahead_place: 0,
           behind: behind.name,
           meters: 999,
         }))
