@@ -145,6 +145,7 @@ pub type Parade {
   pub readonly seconds: List<Column>,
 }
   claim every column in @seconds { column.is_of(@lineup) }
+  claim @let_by <= school.groups_behind_drummers(@lineup)
 
   // The clock stops at the first second when everyone is over the finish line.
   claim @seconds.size > 0

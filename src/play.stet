@@ -21,11 +21,11 @@ pub fn Play.new(carnival: Carnival) -> Play { Play { season: Season.new(carnival
 
 // The lineup as it would be if the group that's being carried were put down.
 pub fn Play.shown_lineup(self) -> List<Group> {
-  season.moved(@season.lineup, @carried_from else @cursor, @cursor)
+  season.moved(@season.order.lineup, @carried_from else @cursor, @cursor)
 }
 
 pub fn Play.move_cursor(edit self, step: Int) {
-  @cursor = (@cursor + step).floor_mod(@season.lineup.size)
+  @cursor = (@cursor + step).floor_mod(@season.order.lineup.size)
 }
 
 pub fn Play.pick_up(edit self) {
@@ -99,7 +99,7 @@ pub fn Play.select_mark_by(edit self, step: Int) {
 
 // Leaving carnival night for the first time begins the new year.
 pub fn Play.back_to_lineup(edit self) {
-  claim @season.lineup == old @season.lineup and @best_score == old @best_score
+  claim @season.order == old @season.order and @best_score == old @best_score
   claim @season.recent_outings() == (old @season).recent_outings()
   claim if (old @season).outings.size < 4 { @season == old @season }
 

@@ -7,9 +7,23 @@ import ./school { Avenue, Carnival, Group }
 pub const rehearsals = 3
 pub const changes_allowed = 3
 
+// All that the player decides: the lineup, and how many groups the drummers let by in the bay.
+pub data Order { lineup: List<Group>, let_by: Size = 0 }
+  where let_by <= school.groups_behind_drummers(lineup), "they can only let by those behind them"
+
+// If the move leaves too few groups behind the drummers, the number is lowered to fit.
+pub fn Order.with_move(self, from: Size, to: Size) -> Order {
+  require from < @lineup.size and to < @lineup.size
+  claim result.lineup == moved(@lineup, from, to)
+  claim result.let_by == min(@let_by, school.groups_behind_drummers(result.lineup))
+
+  lineup = moved(@lineup, from, to)
+  Order { lineup, let_by: min(@let_by, school.groups_behind_drummers(lineup)) }
+}
+
 pub type Outing { pub readonly parade: Parade, pub readonly card: Scorecard }
   // The parade is the one that its order gives, and the scorecard is that parade's own.
-  claim @parade == march(@parade.lineup, @parade.avenue)
+  claim @parade == march(@parade.lineup, @parade.avenue, @parade.let_by)
   claim @card == score_parade(@parade)
 
   // One that's late or out of sequence loses more than a champion can spare.
@@ -20,18 +34,22 @@ spec fn is_late_or_out_of_sequence(parade: Parade) -> Bool {
     or not judging.is_in_sequence(parade.lineup, parade.lineup.size)
 }
 
-fn Outing.new(lineup: [Group], avenue: Avenue) -> Outing {
-  claim result.parade.lineup == lineup and result.parade.avenue == avenue
+spec fn Outing.is_of(self, order: Order) -> Bool {
+  @parade.lineup == order.lineup and @parade.let_by == order.let_by
+}
 
-  parade = march(lineup, avenue)
+fn Outing.new(order: Order, avenue: Avenue) -> Outing {
+  claim result.is_of(order) and result.parade.avenue == avenue
+
+  parade = march(order.lineup, avenue, order.let_by)
   Outing { card: score_parade(parade), parade }
 }
 
 pub type Season {
   pub readonly carnival: Carnival,
-  pub readonly lineup: List<Group>,
-  // The lineup before each change that has been made since the last outing.
-  earlier_lineups: List<List<Group>> = [],
+  pub readonly order: Order,
+  // The order before each change that has been made since the last outing.
+  earlier_orders: List<Order> = [],
   // The rehearsals so far, and then carnival night. They're large, and the screen's state is copied
   // for every event, so they're shared.
   pub readonly outings: List<Frozen<Outing>> = [],
@@ -39,8 +57,8 @@ pub type Season {
   pub readonly last_year: List<Frozen<Outing>> = [],
 }
   // Every group parades exactly once, however they're moved and whatever is undone.
-  claim is_permutation(@lineup, @carnival.groups)
-  claim every lineup in @earlier_lineups { is_permutation(lineup, @carnival.groups) }
+  claim is_permutation(@order.lineup, @carnival.groups)
+  claim every order in @earlier_orders { is_permutation(order.lineup, @carnival.groups) }
 
   // Every outing took all of this carnival's groups down this carnival's avenue.
   claim every outing in @outings {
@@ -53,21 +71,27 @@ pub type Season {
 
   // After a rehearsal there are three changes at most, and none after the fourth parade.
   claim @outings.size <= 4
-  claim if @outings.size > 0 { @earlier_lineups.size <= 3 }
-  claim if @outings.size == 4 { @earlier_lineups.size == 0 }
+  claim if @outings.size > 0 { @earlier_orders.size <= 3 }
+  claim if @outings.size == 4 { @earlier_orders.size == 0 }
 
   // No change goes uncounted: undoing them all gives the order that last went out.
   claim if @outings.size > 0 {
-    (@earlier_lineups.first() else @lineup) == @outings[@outings.size - 1].parade.lineup
+    @outings[@outings.size - 1].is_of(@earlier_orders.first() else @order)
   }
 
-  // Each change that's counted moved just one group.
-  claim every change, before in @earlier_lineups {
-    is_one_move_apart(before, @earlier_lineups.get(change + 1) else @lineup)
+  // Each change that's counted moved just one group, or set just the number.
+  claim every change, before in @earlier_orders {
+    is_one_change_apart(before, @earlier_orders.get(change + 1) else @order)
   }
 
   // The groups, the judges and the time limit never change.
   claim every method { @carnival == old @carnival }
+
+spec fn is_one_change_apart(before: Order, after: Order) -> Bool {
+  after.lineup == before.lineup and after.let_by != before.let_by
+    or is_one_move_apart(before.lineup, after.lineup)
+      and after.let_by == min(before.let_by, school.groups_behind_drummers(after.lineup))
+}
 
 // But for one group, they're in the same order.
 spec fn is_one_move_apart(before: [Group], after: [Group]) -> Bool {
@@ -78,15 +102,18 @@ spec fn is_one_move_apart(before: [Group], after: [Group]) -> Bool {
   }
 }
 
-// The same order gives the same parade and the same marks, whatever came before it.
+// The same order and number give the same parade and the same marks, whatever came before it.
 pub proof fn same_order_same_outing(a: Season, b: Season, first: Size, second: Size) {
   require a.carnival == b.carnival and first < a.outings.size and second < b.outings.size
   require a.outings[first].parade.lineup == b.outings[second].parade.lineup
+  require a.outings[first].parade.let_by == b.outings[second].parade.let_by
   claim a.outings[first].parade == b.outings[second].parade
   claim a.outings[first].card == b.outings[second].card
 }
 
-pub fn Season.new(carnival: Carnival) -> Season { Season { carnival, lineup: carnival.groups } }
+pub fn Season.new(carnival: Carnival) -> Season {
+  Season { carnival, order: Order { lineup: carnival.groups } }
+}
 
 // The outings of the latest year that has had any. The last of them is the latest parade.
 pub fn Season.recent_outings(self) -> [Frozen<Outing>] {
@@ -110,31 +137,49 @@ pub fn Season.is_over(self) -> Bool {
 pub fn Season.changes_left(self) -> Int? {
   claim (result is none) == (@outings.size == 0)
   claim if result is some(left) {
-    left == if @outings.size == 4 { 0 } else { 3 - @earlier_lineups.size }
+    left == if @outings.size == 4 { 0 } else { 3 - @earlier_orders.size }
   }
 
   if @outings.is_empty() { return none }
-  if @is_over() { 0 } else { changes_allowed - @earlier_lineups.size }
+  if @is_over() { 0 } else { changes_allowed - @earlier_orders.size }
 }
 
 pub fn Season.can_change(self) -> Bool {
-  claim result == (@outings.size == 0 or (@outings.size < 4 and @earlier_lineups.size < 3))
+  claim result == (@outings.size == 0 or (@outings.size < 4 and @earlier_orders.size < 3))
 
   @changes_left() != 0
 }
 
 // Moves one group any distance, which is one change. Putting it back where it was costs nothing.
 pub fn Season.move(edit self, from: Size, to: Size) {
-  require from < @lineup.size and to < @lineup.size
+  require from < @order.lineup.size and to < @order.lineup.size
   require @can_change()
-  claim @lineup == moved(old @lineup, from, to) and @outings == old @outings
+  claim @order == (old @order).with_move(from, to) and @outings == old @outings
   claim @last_year == old @last_year
-  claim @earlier_lineups
-    == if from == to { old @earlier_lineups } else { old @earlier_lineups + [old @lineup] }
+  claim @earlier_orders
+    == if from == to { old @earlier_orders } else { old @earlier_orders + [old @order] }
 
   if from == to { return }
-  @earlier_lineups.push(@lineup)
-  @lineup = moved(@lineup, from, to)
+  @earlier_orders.push(@order)
+  @order = @order.with_move(from, to)
+}
+
+// A different number is one change, and the same number costs nothing.
+pub fn Season.set_let_by(edit self, let_by: Size) {
+  require let_by <= school.groups_behind_drummers(@order.lineup)
+  require @can_change()
+  claim @order.let_by == let_by and @order.lineup == old @order.lineup
+  claim @outings == old @outings and @last_year == old @last_year
+  claim @earlier_orders
+    == if let_by == old @order.let_by {
+      old @earlier_orders
+    } else {
+      old @earlier_orders + [old @order]
+    }
+
+  if let_by == @order.let_by { return }
+  @earlier_orders.push(@order)
+  @order.let_by = let_by
 }
 
 pub fn moved(lineup: [Group], from: Size, to: Size) -> List<Group> {
@@ -154,33 +199,33 @@ pub fn moved(lineup: [Group], from: Size, to: Size) -> List<Group> {
 // Takes back the latest change since the last outing, if there is one.
 pub fn Season.undo(edit self) {
   claim @outings == old @outings and @last_year == old @last_year
-  claim if (old @earlier_lineups).is_empty() {
-    @earlier_lineups.is_empty() and @lineup == old @lineup
+  claim if (old @earlier_orders).is_empty() {
+    @earlier_orders.is_empty() and @order == old @order
   } else {
-    @earlier_lineups + [@lineup] == old @earlier_lineups
+    @earlier_orders + [@order] == old @earlier_orders
   }
 
-  if @earlier_lineups.pop() is some(lineup) { @lineup = lineup }
+  if @earlier_orders.pop() is some(order) { @order = order }
 }
 
 // Holds the next rehearsal, or after the last of them, carnival night.
 pub fn Season.go_out(edit self) {
   require not @is_over()
-  claim @outings.size == (old @outings).size + 1 and @earlier_lineups.size == 0
+  claim @outings.size == (old @outings).size + 1 and @earlier_orders.size == 0
 
-  // The lineup goes out as it stands, and the earlier outings stay as they were.
-  claim @outings[@outings.size - 1].parade.lineup == old @lineup and @lineup == old @lineup
+  // The order goes out as it stands, and the earlier outings stay as they were.
+  claim @outings[@outings.size - 1].is_of(old @order) and @order == old @order
   claim @outings[..@outings.size - 1] == old @outings
 
-  @outings.push(Frozen.of(Outing(@lineup, @carnival.avenue)))
-  @earlier_lineups.clear()
+  @outings.push(Frozen.of(Outing(@order, @carnival.avenue)))
+  @earlier_orders.clear()
   @last_year.clear()
 }
 
-// Begins another year from the same lineup, with all of its rehearsals to come.
+// Begins another year from the same order, with all of its rehearsals to come.
 pub fn Season.start_again(edit self) {
   require @is_over()
-  claim @outings.is_empty() and @lineup == old @lineup
+  claim @outings.is_empty() and @order == old @order
 
   // No result is lost.
   claim @last_year == old @outings

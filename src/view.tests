@@ -32,7 +32,7 @@ fn Player.press(edit self, keys: Str) -> Text {
 }
 
 fn Player.order(self) -> List<Text> {
-  @app.plays[@app.selected].season.lineup.map(group => group.name)
+  @app.plays[@app.selected].season.order.lineup.map(group => group.name)
 }
 
 fn line_with(screen: Str, text: Str) -> Text {

@@ -19,7 +19,7 @@ pub fn show(edit app: App) {
   chrome.title_bar("Down the Avenue", school.name)
   ui.canvas((edit frame) => draw(edit frame, app))
   ui.canvas(height: :fixed(scene.street_rows), (edit frame) => {
-    scene.draw_waiting(edit frame, app.plays[app.selected].season.lineup, none)
+    scene.draw_waiting(edit frame, app.plays[app.selected].season.order.lineup, none)
   })
 
   chrome.key_bar([("↑↓", "choose"), ("Enter", "play"), ("?", "how to play"), ("q", "quit")])

@@ -57,7 +57,10 @@ pub fn show(edit play: Play, is_held: Bool) {
 
 fn handle_events(edit play: Play, is_held: Bool) {
   duration = play.latest().parade.duration()
-  if chrome.vertical_step() is some(step) { play.playback.follow_by(step, play.season.lineup.size) }
+  if chrome.vertical_step() is some(step) {
+    play.playback.follow_by(step, play.season.order.lineup.size)
+  }
+
   if ui.is_pressed(:left) or ui.is_pressed(:char('h')) {
     play.playback.seek_by(-wind_seconds, duration)
   }
