@@ -1,7 +1,7 @@
 // What the player is doing in one carnival, and what they can do next.
 import ./playback { Playback }
-import ./school { Carnival, Group }
-import ./season { Outing, Season }
+import ./school { Carnival }
+import ./season { Order, Outing, Season }
 
 pub type Screen = lineup | watching | scorecard
 
@@ -11,6 +11,10 @@ pub data Play {
   cursor: Size = 0,
   // Where the group at the cursor was picked up. The season only hears of it once it's put down.
   carried_from: Size? = none,
+  // The number of groups to let by, while that choice is open. The season hears once it's accepted.
+  bay_choice: Size? = none,
+  // The player has just asked for that choice, and there's nobody behind the drummers.
+  is_bay_refused: Bool = false,
   playback: Playback = Playback {},
   selected_mark: Size = 0,
   // Only carnival nights count.
@@ -19,9 +23,10 @@ pub data Play {
 
 pub fn Play.new(carnival: Carnival) -> Play { Play { season: Season.new(carnival) } }
 
-// The lineup as it would be if the group that's being carried were put down.
-pub fn Play.shown_lineup(self) -> List<Group> {
-  season.moved(@season.order.lineup, @carried_from else @cursor, @cursor)
+// The order as it would be if the carried group were put down, or the open choice were accepted.
+pub fn Play.shown_order(self) -> Order {
+  if @bay_choice is some(let_by) { return Order { ..@season.order, let_by } }
+  @season.order.with_move(@carried_from else @cursor, @cursor)
 }
 
 pub fn Play.move_cursor(edit self, step: Int) {
@@ -38,6 +43,23 @@ pub fn Play.put_down(edit self) {
 
 pub fn Play.put_back(edit self) {
   if @carried_from.take() is some(from) { @cursor = from }
+}
+
+pub fn Play.open_bay_choice(edit self) {
+  if school.groups_behind_drummers(@season.order.lineup) == 0 {
+    @is_bay_refused = true
+  } else if @season.can_change() {
+    @bay_choice = @season.order.let_by
+  }
+}
+
+pub fn Play.move_bay_choice(edit self, step: Int) {
+  choices = school.groups_behind_drummers(@season.order.lineup) + 1
+  if @bay_choice is some(let_by) { @bay_choice = (let_by + step).floor_mod(choices) }
+}
+
+pub fn Play.accept_bay_choice(edit self) {
+  if @bay_choice.take() is some(let_by) { @season.set_let_by(let_by) }
 }
 
 pub fn Play.latest(self) -> read Outing {

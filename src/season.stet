@@ -21,6 +21,12 @@ pub fn Order.with_move(self, from: Size, to: Size) -> Order {
   Order { lineup, let_by: min(@let_by, school.groups_behind_drummers(lineup)) }
 }
 
+// The groups from first to last, once the drummers have rejoined.
+pub fn Order.after_rejoining(self) -> List<Group> {
+  drummers = school.drummers_place(@lineup) else return @lineup
+  moved(@lineup, drummers, drummers + @let_by)
+}
+
 pub type Outing { pub readonly parade: Parade, pub readonly card: Scorecard }
   // The parade is the one that its order gives, and the scorecard is that parade's own.
   claim @parade == march(@parade.lineup, @parade.avenue, @parade.let_by)

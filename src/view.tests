@@ -2,7 +2,7 @@
 import random
 import ./carnivals
 import ./judging { Mark, clock, score_parade }
-import ./parade { march }
+import ./parade { Parade, march }
 import ./play { Play }
 import ./school { Carnival, Group }
 
@@ -213,7 +213,7 @@ test "no keys crash the game, lose a group or get an extra parade" (choices: Lis
     if events.get(choice % (events.size + 1)) is some(event) { player.session.send_event(event) }
     _ = player.wait(1)
     for play in player.app.plays {
-      names = play.shown_lineup().map(group => group.name)
+      names = play.shown_order().lineup.map(group => group.name)
       expect names.sorted() == play.season.carnival.groups.map(group => group.name).sorted()
       expect play.season.outings.size <= 4
     }
@@ -416,6 +416,7 @@ type Place = Int where 0 <= it < 6
 type Action =
   | move(from: Place, to: Place)
   | change_mind(from: Place, to: Place)
+  | let_by(steps: Place, accepts: Bool)
   | undo
   | go_out
   | look_at_marks
@@ -427,24 +428,34 @@ type Actions = List<Action> where it.size <= 30
 type Model {
   carnival: Carnival,
   lineup: List<Group>,
-  before_changes: List<List<Group>> = [],
-  went_out: List<List<Group>> = [],
+  let_by: Size = 0,
+  before_changes: List<(List<Group>, Size)> = [],
+  went_out: List<(List<Group>, Size)> = [],
   // The same, except that a new year doesn't empty it until the first rehearsal.
-  on_record: List<List<Group>> = [],
+  on_record: List<(List<Group>, Size)> = [],
   night_scores: List<Int> = [],
 }
 
-fn Model.score_of(self, lineup: [Group]) -> Int {
-  100 - score_parade(march(lineup, @carnival.avenue)).marks.sum(mark => mark.points)
+fn Model.parade_of(self, order: (List<Group>, Size)) -> Parade {
+  march(order.0, @carnival.avenue, order.1)
+}
+
+fn Model.score_of(self, order: (List<Group>, Size)) -> Int {
+  100 - score_parade(@parade_of(order)).marks.sum(mark => mark.points)
+}
+
+fn Model.behind_drummers(self) -> List<Group> {
+  at = @lineup.find_where(group => group.name == "Drummers") else panic("no drummers")
+  copy @lineup[at + 1..]
 }
 
 fn squeezed(line: Str) -> Text { line.words().list().join(" ") }
 
 // `chosen` is the mark that's selected, which decides the page that's shown.
 fn Model.expect_scorecard(self, screen: Str, chosen: Size = 0) {
-  parade = march(@on_record[@on_record.size - 1], @carnival.avenue)
+  parade = @parade_of(@on_record[@on_record.size - 1])
   marks = score_parade(parade).marks
-  scores = @on_record.map(lineup => "{@score_of(lineup)}")
+  scores = @on_record.map(order => "{@score_of(order)}")
   score = scores[scores.size - 1]
   lines = screen.lines().map(line => squeezed(line))
 
@@ -473,6 +484,11 @@ fn Model.expect_scorecard(self, screen: Str, chosen: Size = 0) {
 fn Model.expect_lineup(self, screen: Str) {
   lines = screen.lines()
   for place, group in @lineup { expect lines[3 + place].contains(" {group.name} ") }
+
+  expect lines[13].contains("the drummers let {@let_by} by")
+  if @let_by > 0 {
+    expect lines[13].trim().ends_with("rejoin behind {@behind_drummers()[@let_by - 1].name}.")
+  }
 
   notice = match @before_changes.size {
     _ if @went_out.is_empty() => "Move as many groups as you like."
@@ -515,22 +531,40 @@ fn act(edit player: Player, edit model: Model, action: Action) {
       player.carry(from, to)
       _ = player.press(" ")
       if can_change and from != to {
-        model.before_changes.push(model.lineup)
+        model.before_changes.push((model.lineup, model.let_by))
         group = model.lineup.remove(from)
         model.lineup.insert(to, group)
+        model.let_by = min(model.let_by, model.behind_drummers().size)
       }
     }
     :change_mind(from, to) => {
       player.carry(from, to)
-      if can_change { _ = player.press("ugs") }  // These do nothing while a group is in the air.
+      if can_change { _ = player.press("ugsb") }  // These do nothing while a group is in the air.
       _ = player.press(escape)
+    }
+    :let_by(steps, accepts) => {
+      behind = model.behind_drummers().size
+      screen = player.press("b")
+      expect screen.contains("Nobody is behind") == (behind == 0)
+      expect screen.contains("Esc cancel") == (behind > 0 and can_change)
+      if behind == 0 or not can_change { return }
+
+      // These letters do nothing while the choice is open.
+      _ = player.press(down.repeat(steps) + "ugsb" + if accepts { enter } else { escape })
+      number = (model.let_by + steps) % (behind + 1)
+      if accepts and number != model.let_by {
+        model.before_changes.push((model.lineup, model.let_by))
+        model.let_by = number
+      }
     }
     :undo => {
       _ = player.press("u")
-      if model.before_changes.pop() is some(lineup) { model.lineup = lineup }
+      if model.before_changes.pop() is some((lineup, let_by)) {
+        (model.lineup, model.let_by) = (lineup, let_by)
+      }
     }
     :go_out => {
-      model.went_out.push(model.lineup)
+      model.went_out.push((model.lineup, model.let_by))
       model.on_record = model.went_out
       model.before_changes.clear()
       model.expect_scorecard(player.go_out())
@@ -538,7 +572,7 @@ fn act(edit player: Player, edit model: Model, action: Action) {
       // Leave the last mark chosen, since the next scorecard may be shorter.
       _ = player.press(up + enter)
       if model.went_out.size == 4 {
-        model.night_scores.push(model.score_of(model.lineup))
+        model.night_scores.push(model.score_of((model.lineup, model.let_by)))
         model.went_out.clear()
       }
     }
@@ -711,6 +745,7 @@ const ways_from_carnival_night: List<Text> = [
   enter,
   "{enter} j  j",
   "{enter}s",
+  "{enter}bjj",
   "{enter}g{enter}{enter} j ",
   "mj{enter}",
 ]
@@ -722,7 +757,7 @@ test "q asks on every screen and in any window, and staying changes nothing" {
   (screen, app) = (player.screen(), copy player.app)
 
   ctrl_z = "\x1a"
-  keys = "qnYugsrfm?hjkl \t".char_list().map(key => "{key}")
+  keys = "qnYugsbrfm?hjkl \t".char_list().map(key => "{key}")
   for key in keys + [enter, escape, up, down, left, right, ctrl_z] {
     asking = player.press("q")
     expect asking.contains(question) and asking.contains("y quits, any other key stays")
@@ -758,4 +793,111 @@ test "the question outlasts a change in the window's size" {
   }
 
   expect player.press("n") == before
+}
+
+// Opens a carnival, and moves its groups into this order, which is their names from first to last.
+fn player_with(carnival: Size, order: Str) -> Player {
+  var player = Player.new()
+  _ = player.press(down.repeat(carnival) + enter)
+  for to, name in order.split_text(", ").list() {
+    from = player.order().find(name) else panic("no {name}")
+    player.app.plays[carnival].season.move(from, to)
+  }
+
+  player
+}
+
+// Opens the choice, and goes to this number.
+fn Player.choose(edit self, let_by: Size) -> Text {
+  @press("b" + up.repeat(@let_by()) + down.repeat(let_by))
+}
+
+fn Player.accept(edit self, let_by: Size) -> Text {
+  _ = @choose(let_by)
+  @press(" ")
+}
+
+fn Player.let_by(self) -> Size { @app.plays[@app.selected].season.order.let_by }
+
+const drummers_second = "Raindrops, Drummers, Paddle Steamer, Leaping Fish, Whirlpool, Coral Queens"
+
+test "while a number is being chosen, the Drums column is for the order after rejoining" {
+  var player = player_with(0, drummers_second)
+  before = player.screen()
+  expect line_with(before, "Raindrops").trim().ends_with("near")
+  expect line_with(before, "Coral Queens").trim().ends_with("56 m")
+  expect before.contains(
+    "Bay at 10 m: the drummers let 0 by, so they skip it and keep their place."
+  )
+
+  choosing = player.choose(3)
+  expect line_with(choosing, "Raindrops").trim().ends_with("56 m")
+  expect line_with(choosing, "Coral Queens").trim().ends_with("near")
+  expect squeezed(choosing.lines()[21]) == "Coral Drums Whirl Fish Steamer Rain →"
+  expect player.press(escape) == before
+
+  after = player.accept(3)
+  expect line_with(after, "Raindrops").trim().ends_with("near")
+  expect after.contains("Bay at 10 m: the drummers let 3 by, and rejoin behind Whirlpool.")
+  expect after.lines()[3..9].map(line => line.char_list()[2]) == " ╭││╰ ".char_list()
+}
+
+test "the choice goes round from all the groups behind the drummers to none" {
+  var player = player_with(0, drummers_second)
+  expect player.press("bk").contains("let 4 by, and rejoin behind Coral Queens.")
+  expect player.press("j").contains("let 0 by")
+}
+
+test "with nobody behind the drummers, b only says so, until the next key" {
+  var player = Player.new()
+  before = player.press(enter)
+  notice = "Nobody is behind the drummers, so they can't let anyone by."
+  refused = player.press("b")
+  lines = refused.lines()
+  expect lines[13].trim() == notice
+  expect lines[..13] == before.lines()[..13] and lines[14..] == before.lines()[14..]
+  expect player.press("b").contains(notice)
+
+  moved = player.press(down)
+  expect not moved.contains(notice) and line_with(moved, "▸").contains("Raindrops")
+}
+
+test "numbers and moves share the three changes, and undo restores both" {
+  var player = player_with(0, drummers_second)
+  _ = player.press("g{enter}{enter}")
+  expect player.accept(3).contains("2 changes left")
+
+  _ = player.choose(1)
+  _ = player.press(escape)
+  _ = player.accept(3)
+  player.carry(1, 5)
+  expect player.screen().contains("let 0 by")
+  expect player.press(escape).contains("2 changes left") and player.let_by() == 3
+
+  player.carry(1, 4)
+  expect player.press(" ").contains("1 change left") and player.let_by() == 1
+  expect player.press("u").contains("2 changes left") and player.let_by() == 3
+  expect player.order()[1] == "Drummers"
+  expect player.press("u").contains("3 changes left") and player.let_by() == 0
+
+  for number in [1, 2, 4] { _ = player.accept(number) }
+  spent = player.screen()
+  expect spent.contains("No changes left") and player.let_by() == 4
+  expect player.press("b") == spent
+}
+
+test "the lineup adds up both gaps that a judge marked ahead of one group" {
+  order = "Lamplighters, Full Moon, Fruit Sellers, Drummers, Alley Cats, Great Rooster, "
+    + "Sleepwalkers, Flag Couple"
+  var player = player_with(1, order)
+  _ = player.accept(1)
+  expect player.go_out().contains("75 points")
+  expect line_with(player.press(enter), "Alley Cats").trim().ends_with("gap -13")
+}
+
+test "every number of every carnival fits in 80 by 24" {
+  index = each(0..carnivals.all.size)
+  var player = player_with(index, "Drummers")
+  player.press_and_check_fit(["g", enter + enter, "b"])
+  player.press_and_check_fit(List.filled(carnivals.all[index].groups.size, down))
 }

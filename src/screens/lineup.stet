@@ -7,7 +7,7 @@ import /src/judging { clock }
 import /src/parade { Column }
 import /src/play { Play }
 import /src/school { Group, meter }
-import /src/season { Outing, Season }
+import /src/season { Order, Outing, Season }
 
 const story_column = 23
 const kind_column = 36
@@ -22,24 +22,42 @@ pub fn show(edit play: Play) {
   )
   ui.canvas((edit frame) => draw(edit frame, play))
   ui.canvas(height: :fixed(scene.street_rows), (edit frame) => {
-    scene.draw_waiting(edit frame, play.shown_lineup(), play.cursor)
+    scene.draw_waiting(edit frame, previewed(play), pictured_place(play))
   })
 
-  if play.carried_from is none {
+  if play.bay_choice is not none {
+    chrome.key_bar([("↑↓", "choose"), ("Space", "accept"), ("Esc", "cancel")])
+  } else if play.carried_from is not none {
+    chrome.key_bar([("↑↓", "carry"), ("Space", "put down"), ("Esc", "put back")])
+  } else {
     is_rehearsal = play.season.outings.size < season.rehearsals
-    var keys: List<(Str, Str)> = [("Space", "pick up"), ("u", "undo")]
+    var keys: List<(Str, Str)> = [("Space", "pick up"), ("b", "bay"), ("u", "undo")]
     keys.push(("g", if is_rehearsal { "rehearse" } else { "parade!" }))
     if play.season.has_paraded() { keys.push(("s", "marks")) }
     chrome.key_bar(keys + [("?", "help"), ("m", "menu"), ("q", "quit")])
-  } else {
-    chrome.key_bar([("↑↓", "carry"), ("Space", "put down"), ("Esc", "put back")])
   }
 }
 
 fn handle_keys(edit play: Play) {
+  if play.is_bay_refused {
+    // The next key clears the notice, and still does what it usually does.
+    ui.intercept_keys(_ => {
+      play.is_bay_refused = false
+      false
+    })
+  }
+
+  if play.bay_choice is not none {
+    if chrome.vertical_step() is some(step) { play.move_bay_choice(step) }
+    if ui.is_pressed(:char(' ')) or ui.is_pressed(:enter) { play.accept_bay_choice() }
+    if ui.is_pressed(:escape) { play.bay_choice = none }
+    return
+  }
+
   if chrome.vertical_step() is some(step) { play.move_cursor(step) }
   if play.carried_from is none {
     if ui.is_pressed(:char(' ')) or ui.is_pressed(:enter) { play.pick_up() }
+    if ui.is_pressed(:char('b')) { play.open_bay_choice() }
     if ui.is_pressed(:char('u')) { play.season.undo() }
     if ui.is_pressed(:char('s')) { play.review() }
 
@@ -49,6 +67,18 @@ fn handle_keys(edit play: Play) {
     if ui.is_pressed(:char(' ')) or ui.is_pressed(:enter) { play.put_down() }
     if ui.is_pressed(:escape) { play.put_back() }
   }
+}
+
+// What the Drums column and the street are about. That's the order at the start, unless the player
+// is choosing where the drummers rejoin.
+fn previewed(play: Play) -> List<Group> {
+  order = play.shown_order()
+  if play.bay_choice is none { order.lineup } else { order.after_rejoining() }
+}
+
+// The group that the street keeps in view.
+fn pictured_place(play: Play) -> Size? {
+  if play.bay_choice is none { play.cursor } else { school.drummers_place(previewed(play)) }
 }
 
 fn draw(edit frame: Frame, play: Play) {
@@ -64,19 +94,24 @@ fn draw(edit frame: Frame, play: Play) {
   has_paraded = play.season.has_paraded()
   if has_paraded { frame.put(record_column, 1, "Lost last time", faint) }
 
-  lineup = play.shown_lineup()
-  column = parade.line_up(lineup)
+  order = play.shown_order()
+  (lineup, preview) = (order.lineup, previewed(play))
+  column = parade.line_up(preview)
   for place, group in lineup {
     row = 2 + place
     draw_name(edit frame, row, play, group, place)
     draw_chapter(edit frame, row, carnival.chapters, lineup, place)
     frame.put(kind_column, row, costume(group), if group.pause > 0 { bold } else { plain })
-    draw_earshot(edit frame, row, column, lineup, place)
+    if preview.find_where(other => other.name == group.name) is some(rank) {
+      draw_earshot(edit frame, row, column, preview, rank)
+    }
+
     if has_paraded {
       frame.put(record_column, row, losses(play.latest(), group), bad)
     }
   }
 
+  draw_bay(edit frame, play, order)
   frame.put(1, frame.rows - 2, lineup[play.cursor].about, Style { italic: true })
   frame.put(1, frame.rows - 1, carnival.advice, faint)
 }
@@ -89,8 +124,36 @@ fn draw_changes_left(edit frame: Frame, current: Season) {
   }
 }
 
+// A bracket from the drummers to the last group that they let by, and the same in words.
+fn draw_bay(edit frame: Frame, play: Play, order: Order) {
+  row = frame.rows - 3
+  if play.is_bay_refused {
+    return frame.put(1, row, "Nobody is behind the drummers, so they can't let anyone by.", warning)
+  }
+
+  drummers = school.drummers_place(order.lineup) else return
+  last_by = drummers + order.let_by
+  var outcome = "so they skip it and keep their place"
+  if order.let_by > 0 {
+    outcome = "and rejoin behind {order.lineup[last_by].name}"
+    for place in drummers..=last_by {
+      piece = if place == drummers { "╭" } else if place == last_by { "╰" } else { "│" }
+      frame.put(2, 2 + place, piece, warning)
+    }
+  }
+
+  bay = "Bay at {play.season.carnival.avenue.bay_start / meter} m"
+  line = "{bay}: the drummers let {order.let_by} by, {outcome}."
+  frame.put(
+    1,
+    row,
+    line,
+    if play.bay_choice is none { plain } else { Style { ..warning, reverse: true } },
+  )
+}
+
 fn draw_name(edit frame: Frame, row: Int, play: Play, group: Group, place: Size) {
-  is_selected = place == play.cursor
+  is_selected = place == play.cursor and play.bay_choice is none
   is_carried = is_selected and play.carried_from is not none
   marker = if is_carried { "↕" } else if is_selected { "▸" } else { " " }
   style = Style { ..if is_carried { warning } else { plain }, reverse: is_selected }
