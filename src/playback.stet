@@ -1,5 +1,6 @@
 // Which moment of a parade is on the screen. The parade has already happened, so nothing here can
 // change it or its score.
+import ./parade { Column }
 
 const fast_speed = 4
 
@@ -20,16 +21,10 @@ pub fn Playback.seek_by(edit self, seconds: Int, duration: Int) {
   @second = (@second + seconds).clamp(0, duration)
 }
 
-// Moves the focus along the column. Past either end, it's on no group.
-pub fn Playback.follow_by(edit self, step: Int, groups: Size) {
-  place = ((@focus else groups) + step).floor_mod(groups + 1)
-  @focus = if place < groups { place } else { none }
-}
-
-test "the focus goes through every group, and then to none" {
-  var playback = Playback {}
-  for expected in [some(0), some(1), none, some(0)] {
-    playback.follow_by(1, 2)
-    expect playback.focus == expected
-  }
+// Moves the focus along the column, in its order at this second. Past either end, it's on no group.
+pub fn Playback.follow_by(edit self, step: Int, column: Column) {
+  groups = column.marchers.size
+  from = @focus.map(place => column.rank_of(place)) else groups
+  rank = (from + step).floor_mod(groups + 1)
+  @focus = if rank < groups { column.place_at(rank) } else { none }
 }

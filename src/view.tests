@@ -254,9 +254,10 @@ fn expect_moment(screen: Str, lineup: [Group], mark: Mark) {
 }
 
 // Rehearses the carnival as its groups are listed, and goes to the moment of each mark.
-fn check_moments(carnival: Carnival, columns: Int) {
+fn check_moments(carnival: Carnival, columns: Int, let_by: Size = 0) {
   var player = Player.new((columns, 24))
   player.app.plays[0] = Play.new(carnival)
+  player.app.plays[0].season.set_let_by(let_by)
   _ = player.press(enter)
   _ = player.go_out()
   for mark in copy player.app.plays[0].latest().card.marks {
@@ -280,6 +281,7 @@ test "in any order, the moment of a mark shows its groups and its judge" (
   var carnival = copy carnivals.all[index % carnivals.all.size], rng = random.new(seed)
   rng.shuffle(edit carnival.groups)
   check_moments(carnival, columns)
+  check_moments(carnival, columns, rng.below(school.groups_behind_drummers(carnival.groups) + 1))
 }
 
 test "the moment of a mark at the tail of a long column shows the judge who gave it" {
@@ -900,4 +902,46 @@ test "every number of every carnival fits in 80 by 24" {
   var player = player_with(index, "Drummers")
   player.press_and_check_fit(["g", enter + enter, "b"])
   player.press_and_check_fit(List.filled(carnivals.all[index].groups.size, down))
+}
+
+test "the moment of the drummers' hole shows the judge, and the groups on either side of it" {
+  var player = player_with(0, drummers_second)
+  _ = player.accept(3)
+  expect player.go_out().contains("92 points")
+  moment = player.press(" ")
+  expect moment.contains("2:05 of 11:00") and moment.contains("19m")
+  expect moment.contains("Dona Célia saw 19 m between Raindrops and Paddle Steamer")
+  expect line_with(moment, "Paddle Steamer:").contains("19 m gap ahead")
+  play = copy player.app.plays[0]
+  expect_moment(moment, play.season.order.lineup, play.latest().card.marks[0])
+  expect line_with(player.press(enter + enter), "Paddle Steamer").trim().ends_with("gap -8")
+}
+
+test "the moment of being late shows the drummers, if they finish last" {
+  order = "Flag Couple, Full Moon, Drummers, Lamplighters, Fruit Sellers, Alley Cats, "
+    + "Sleepwalkers, Great Rooster"
+  var player = player_with(1, order)
+  _ = player.accept(5)
+  expect player.go_out().contains("92 points")
+  moment = player.press(" ")
+  expect moment.contains("15:45 of 15:15") and moment.contains("Drummers: ")
+  expect moment.lines()[10].trim().starts_with("Drums")
+}
+
+test "the number is kept into a new year, and a replay uses the one that paraded" {
+  order = "Raindrops, Paddle Steamer, Leaping Fish, Drummers, Whirlpool, Coral Queens"
+  var player = player_with(0, order)
+  _ = player.accept(1)
+  _ = player.press("g{enter}{enter}".repeat(3))
+  expect player.go_out().contains("Champions!")
+  expect player.press(enter).contains("let 1 by, and rejoin behind Whirlpool.")
+
+  expect player.accept(0).contains("let 0 by")
+  expect player.press("s").contains("99 points")
+  replay = player.press("r " + right.repeat(18) + down.repeat(4))
+  expect replay.contains("3:00 of 11:00") and replay.contains("┘  Drums  └ bay")
+  expect line_with(replay, "Drummers:").trim() == "Drummers: playing in the bay"
+  expect replay.lines()[15].contains("♫♫♫♫♫")
+
+  expect player.press("m{down}{enter}").contains("Bay at 80 m: the drummers let 0 by")
 }

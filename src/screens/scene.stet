@@ -15,7 +15,7 @@ const note_row = 6
 const rail_row = 2
 const stand_rows = 3
 pub const parade_rows = stand_rows + street_rows + 1
-pub const map_rows = 2
+pub const map_rows = 3
 
 const night: u8 = 233
 const gray: u8 = 239
@@ -43,11 +43,12 @@ fn Camera.column_of(self, position: Int) -> Int { (position - @left).floor_div(c
 // If there's room, so are the group ahead of it, and `margin` on each side of the gap between them.
 fn aim(columns: Int, column: Column, progress: Int, focus: Size?, margin: Int) -> Camera {
   width = (columns - 2) * cell
-  head = column.marchers[0].front
-  overflow = head - column.marchers[column.marchers.size - 1].back() - width
+  head = column.marchers.map(marcher => marcher.front).max() else panic("nobody is parading")
+  tail = column.marchers.map(marcher => marcher.back()).min() else panic("nobody is parading")
+  overflow = head - tail - width
   var left = head - width - if overflow <= 0 { overflow / 2 } else { overflow * progress / 1000 }
   if focus is some(place) {
-    (followed, ahead) = (column.marchers[place], column.marchers[max(place - 1, 0)])
+    (followed, ahead) = (column.marchers[place], column.marchers[column.ahead_of(place) else place])
     from = min(followed.back(), followed.front - margin)
     to = max(ahead.front, ahead.back() + margin)
     left = min(max(left, to - width), from)
@@ -78,15 +79,21 @@ pub fn draw_parade(edit frame: Frame, shown: Parade, second: Size, focus: Size?)
   draw_crowd(edit frame, camera, is_upbeat)
   draw_road(edit frame, camera, shown.avenue)
   for judge in shown.avenue.judges { draw_judge(edit frame, camera, judge, column) }
+  draw_bay(edit frame, camera, shown.avenue)
 
   for place, group in shown.lineup {
+    if column.is_in_bay(place) {
+      draw_in_bay(edit frame, camera, shown.avenue, group, is_upbeat, focus == place)
+      continue
+    }
+
     marcher = column.marchers[place]
     draw_group(edit frame, stand_rows, camera, group, marcher, is_upbeat, focus == place)
     if group.kind.is_dancing {
       draw_energy(edit frame, stand_rows + note_row, camera, marcher)
     }
 
-    if place > 0 { draw_gap(edit frame, camera, shown.avenue, column, place) }
+    draw_gap(edit frame, camera, shown.avenue, column, place)
   }
 }
 
@@ -126,7 +133,7 @@ fn draw_road(edit frame: Frame, camera: Camera, avenue: Avenue) {
 
 // A judge's box, above the stretch of rail that they can see. It's red while they see a gap.
 fn draw_judge(edit frame: Frame, camera: Camera, judge: Judge, column: Column) {
-  is_marking = any place in 1..column.marchers.size { judging.sees_fault(column, judge, place) }
+  is_marking = any place in 0..column.marchers.size { judging.sees_fault(column, judge, place) }
   color = if is_marking { red } else { silver }
   left = camera.column_of(judge.position - judging.sight)
   width = box_length / cell
@@ -136,13 +143,37 @@ fn draw_judge(edit frame: Frame, camera: Camera, judge: Judge, column: Column) {
   frame.put(left, rail_row, "▀".repeat(width), lit(color))
 }
 
+// The bay is a break in the stands, so that groups can be seen going by it.
+fn draw_bay(edit frame: Frame, camera: Camera, avenue: Avenue) {
+  left = camera.column_of(avenue.bay_start) - 1
+  width = school.bay_length / cell
+  for row in 0..rail_row { frame.put(left, row, "│{" ".repeat(width)}│", lit(silver)) }
+  frame.put(left, rail_row, "┘{" ".repeat(width)}└ bay ", lit(silver))
+}
+
+fn draw_in_bay(
+  edit frame: Frame,
+  camera: Camera,
+  avenue: Avenue,
+  drummers: Group,
+  is_upbeat: Bool,
+  has_focus: Bool,
+) {
+  left = camera.column_of(avenue.bay_start)
+  style = lit(drummers.look.color)
+  for row, line in sprites.drummers_in_bay(is_upbeat) { frame.put(left, row, line, style) }
+  tag = centered(drummers.look.tag, school.bay_length / cell, " ")
+  frame.put(left, rail_row, tag, Style { ..style, reverse: has_focus })
+}
+
 // Measures a gap once there's room to write in it.
 fn draw_gap(edit frame: Frame, camera: Camera, avenue: Avenue, column: Column, place: Size) {
-  meters = column.gap_between(place - 1, place) / meter
+  ahead = column.ahead_of(place) else return
+  meters = column.gap_between(ahead, place) / meter
   if meters < 8 { return }
 
   left = camera.column_of(column.marchers[place].front)
-  width = camera.column_of(column.marchers[place - 1].back()) - left
+  width = camera.column_of(column.marchers[ahead].back()) - left
   color = if avenue.judges.any(judge => judging.sees_fault(column, judge, place)) {
     red
   } else {
@@ -153,10 +184,10 @@ fn draw_gap(edit frame: Frame, camera: Camera, avenue: Avenue, column: Column, p
   frame.put(left, stand_rows + tag_row - 1, "←{"─".repeat(width - 2)}→", lit(color))
 }
 
-// The whole avenue in two rows: the judges, and below them the column.
+// The whole avenue in three rows: the judges, the column and the bay.
 pub fn draw_map(edit frame: Frame, shown: Parade, second: Size) {
   avenue = shown.avenue
-  marchers = shown.seconds[second].marchers
+  column = shown.seconds[second]
   width = frame.columns - 2
   darken(edit frame)
   for judge in avenue.judges {
@@ -166,10 +197,15 @@ pub fn draw_map(edit frame: Frame, shown: Parade, second: Size) {
   frame.put(0, 1, "├{"·".repeat(width)}┤", lit(gray))
   for at in 0..width {
     position = (2 * at + 1) * avenue.length / (2 * width)
-    place =
-      marchers.find_where(marcher => marcher.back() <= position <= marcher.front) else continue
-    frame.put(1 + at, 1, "■", lit(shown.lineup[place].look.color))
+    if avenue.bay_start <= position <= avenue.bay_end() { frame.put(1 + at, 2, "▁", lit(silver)) }
+    for place, marcher in column.marchers {
+      if not (marcher.back() <= position <= marcher.front) { continue }
+      (row, shape) = if column.is_in_bay(place) { (2, "♫") } else { (1, "■") }
+      frame.put(1 + at, row, shape, lit(shown.lineup[place].look.color))
+    }
   }
+
+  frame.put(3 + avenue.bay_end() * width / avenue.length, 2, "bay", lit(silver))
 }
 
 fn draw_energy(edit frame: Frame, row: Int, camera: Camera, marcher: Marcher) {

@@ -1,9 +1,13 @@
 import /src/carnivals
+import /src/season
 
-// Every tenth second of a carnival's starting order, with the parade that it's from.
+// Every tenth second of a carnival's starting order, with the parade that it's from. Then the same
+// with the drummers moved to second place, and letting three groups by.
 fn each_moment(check: fn(Parade, Size)) {
   carnival = carnivals.all[each(0..carnivals.all.size)]
-  shown = parade.march(carnival.groups, carnival.avenue)
+  drummers = school.drummers_place(carnival.groups) else panic("no drummers")
+  (place, let_by) = each((drummers, 0), (1, 3))
+  shown = parade.march(season.moved(carnival.groups, drummers, place), carnival.avenue, let_by)
   for second in 0..shown.seconds.size by 10 { check(shown, second) }
 }
 
@@ -19,7 +23,7 @@ test "each judge objects while they see too wide a gap, and otherwise says what 
     column = shown.seconds[second]
     var remarks = copy street_at(shown, second).lines()[1]
     for judge in shown.avenue.judges {
-      objects = any place in 1..shown.lineup.size { judging.sees_fault(column, judge, place) }
+      objects = any place in 0..shown.lineup.size { judging.sees_fault(column, judge, place) }
       remark = if objects { " A gap! " } else { " allows {judge.tolerance} m " }
       expect remarks.contains(remark)
       remarks = copy (remarks.cut_text(remark).1 else "")
@@ -50,10 +54,32 @@ test "the map shows each group where it is" {
     meters = shown.avenue.length / 100
     var frame = Frame.new((meters + 2, map_rows))
     draw_map(edit frame, shown, second)
-    cells = frame.text().lines()[1].char_list()
+    lines = frame.text().lines().map(line => line.pad_end(meters + 2).char_list())
+    column = shown.seconds[second]
+    is_playing = any place in 0..shown.lineup.size { column.is_in_bay(place) }
+    bay = shown.avenue.bay_start / 100
     for at in 0..meters {
-      is_taken = shown.seconds[second].marchers.any(it => it.back() <= 100 * at + 50 <= it.front)
-      expect (cells[1 + at] == '■') == is_taken
+      is_taken = any place, it in column.marchers {
+        not column.is_in_bay(place) and it.back() <= 100 * at + 50 <= it.front
+      }
+
+      expect (lines[1][1 + at] == '■') == is_taken
+      expect (lines[2][1 + at] == if is_playing { '♫' } else { '▁' }) == (bay <= at < bay + 18)
     }
+  })
+}
+
+test "the street shows the bay, and the drummers either in it or on the avenue" {
+  each_moment((shown, second) => {
+    street = street_at(shown, second)
+    lines = street.lines()
+    is_playing = any place in 0..shown.lineup.size { shown.seconds[second].is_in_bay(place) }
+    expect lines[rail_row].contains(if is_playing { "┘  Drums  └ bay" } else { "┘         └ bay" })
+    expect lines[0].contains("♪") == is_playing
+    expect lines[stand_rows + tag_row].contains("Drums") == not is_playing
+
+    // A cell is two meters.
+    start = lines[stand_rows + street_rows].cut_text("┴").0.char_count()
+    expect lines[rail_row].cut_text("┘").0.char_count() + 1 == start + shown.avenue.bay_start / 200
   })
 }

@@ -52,3 +52,8 @@ fn drummers(is_upbeat: Bool) -> List<Text> {
     ["  ♫   ♫  ", "♪   ♪   ♪", " o_ o_ o_", "[▓][▓][▓]", ` |\ |\ |\`]
   }
 }
+
+// The bay is set back among the seats, where there's only room for heads and drums.
+pub fn drummers_in_bay(is_upbeat: Bool) -> List<Text> {
+  if is_upbeat { ["♪o/♫o/♪o/", "[▒][▒][▒]"] } else { ["♫o_♪o_♫o_", "[▓][▓][▓]"] }
+}

@@ -34,10 +34,10 @@ pub fn show(edit play: Play, is_held: Bool) {
   )
   ui.canvas((edit frame) => {
     draw_focus(edit frame, shown, playback)
-    for row, mark in so_far.marks.last_items(frame.rows - 2) {
+    for row, mark in so_far.marks.last_items(frame.rows - 1) {
       chrome.put_mark(
         edit frame,
-        2 + row,
+        1 + row,
         mark,
         playback.is_paused and mark.second == playback.second,
       )
@@ -58,7 +58,8 @@ pub fn show(edit play: Play, is_held: Bool) {
 fn handle_events(edit play: Play, is_held: Bool) {
   duration = play.latest().parade.duration()
   if chrome.vertical_step() is some(step) {
-    play.playback.follow_by(step, play.season.order.lineup.size)
+    column = copy play.latest().parade.seconds[play.playback.second]
+    play.playback.follow_by(step, column)
   }
 
   if ui.is_pressed(:left) or ui.is_pressed(:char('h')) {
@@ -97,9 +98,10 @@ fn draw_focus(edit frame: Frame, shown: Parade, playback: Playback) {
   column = shown.seconds[playback.second]
   marcher = column.marchers[place]
 
-  var line = "{group.name}: {doing(marcher.activity)}"
-  if place > 0 {
-    line.add(", {column.gap_between(place - 1, place) / meter} m gap ahead")
+  activity = if column.is_in_bay(place) { "playing in the bay" } else { doing(marcher.activity) }
+  var line = "{group.name}: {activity}"
+  if column.ahead_of(place) is some(ahead) {
+    line.add(", {column.gap_between(ahead, place) / meter} m gap ahead")
   }
 
   if group.kind.is_dancing and column.distance_to_drums(shown.lineup, place) is some(distance) {
