@@ -8,6 +8,7 @@ pub data App {
   selected: Size = 0,
   is_in_menu: Bool = true,
   is_in_help: Bool = false,
+  help_page: Size = 0,
   is_asking_to_quit: Bool = false,
 }
 

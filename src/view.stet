@@ -30,10 +30,10 @@ pub fn show(edit app: App) {
 }
 
 fn show_screen(edit app: App) {
-  if ui.is_pressed(:char('?')) { app.is_in_help = not app.is_in_help }
+  if ui.is_pressed(:char('?')) { (app.is_in_help, app.help_page) = (not app.is_in_help, 0) }
   if app.is_in_help {
     if ui.is_pressed(:escape) or ui.is_pressed(:enter) { app.is_in_help = false }
-    return help.show()
+    return help.show(edit app.help_page)
   }
 
   if app.is_in_menu { return menu.show(edit app) }

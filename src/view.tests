@@ -307,6 +307,19 @@ test "the whole of the help fits, and the parade waits for it" {
   expect player.press(escape) == before
 }
 
+test "the help's second page explains the bay, and the help opens at its first" {
+  var player = Player.new()
+  first = player.press("?")
+  second = player.press(each(right, left, "l", "h"))
+  expect second.contains("page 2 of 2") and second.contains("a bay beside it, 18 m long")
+  expect second.contains("may mark two gaps ahead of one group.")
+  expect player.press(right) == first
+
+  // Sent together, Esc and ? would be one key, Alt-?.
+  _ = player.press(right + escape)
+  expect player.press("?") == first
+}
+
 test "every screen has room for all of its keys" {
   var player = Player.new()
   for keys in ["", enter, "g", " ", enter, enter, "?"] {
@@ -365,7 +378,7 @@ test "no text is cut off at 80 by 24, on any screen of a whole season" {
   index = each(0..carnivals.all.size)
   groups = carnivals.all[index].groups.size
   var player = Player.new()
-  player.press_and_check_fit([down.repeat(index), "?", escape, enter])
+  player.press_and_check_fit([down.repeat(index), "?", right, escape, enter])
   for _ in 0..4 {
     // Describe every group, and use up the changes.
     player.press_and_check_fit(List.filled(groups, down))

@@ -42,6 +42,13 @@ pub fn vertical_step() -> Int? {
   none
 }
 
+// Returns -1 for Left or h, and 1 for Right or l.
+pub fn horizontal_step() -> Int? {
+  if ui.is_pressed(:left) or ui.is_pressed(:char('h')) { return -1 }
+  if ui.is_pressed(:right) or ui.is_pressed(:char('l')) { return 1 }
+  none
+}
+
 // One line of a scorecard. It's the same during the parade and after it.
 pub fn put_mark(edit frame: Frame, row: Int, mark: Mark, is_selected: Bool) {
   frame.put(1, row, clock(mark.second).pad_start(5), faint)

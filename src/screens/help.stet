@@ -1,4 +1,4 @@
-// The rules, on one screen. Its numbers come from the code that applies them.
+// The rules, on two pages. Their numbers come from the code that applies them.
 import extra/term_ui as ui
 import extra/tui { Style }
 import ./chrome { bold, plain }
@@ -7,11 +7,14 @@ import /src/parade
 import /src/school { meter }
 import /src/season
 
-pub fn show() {
-  chrome.title_bar("How to play", school.name)
+pub fn show(edit page: Size) {
+  pages = [scoring_sections(), bay_sections()]
+  if chrome.horizontal_step() is some(step) { page = (page + step).floor_mod(pages.size) }
+
+  chrome.title_bar("How to play, page {page + 1} of {pages.size}", school.name)
   ui.canvas((edit frame) => {
     var row = 1
-    for (heading, paragraph) in sections() {
+    for (heading, paragraph) in pages[page] {
       frame.put(1, row, heading, Style { ..bold, color: :yellow })
       lines = paragraph.lines()
       for index, line in lines { frame.put(10, row + index, line, plain) }
@@ -19,10 +22,14 @@ pub fn show() {
     }
   })
 
-  chrome.key_bar([("Esc", "back"), ("q", "quit")])
+  chrome.key_bar([
+    ("←→", if page == 0 { "the bay" } else { "scoring" }),
+    ("Esc", "back"),
+    ("q", "quit"),
+  ])
 }
 
-fn sections() -> List<(Text, Text)> {
+fn scoring_sections() -> List<(Text, Text)> {
   (rehearsals, changes, to_win) = (season.rehearsals, season.changes_allowed, season.score_to_win())
   the_season = """
     Arrange the groups freely, and rehearse. You have {rehearsals} rehearsals, with
@@ -56,5 +63,39 @@ fn sections() -> List<(Text, Text)> {
     ("Story", story),
     ("Time", time),
     ("Luck", luck),
+  ]
+}
+
+fn bay_sections() -> List<(Text, Text)> {
+  the_bay = """
+    Each avenue has a bay beside it, {school.bay_length / meter} m long. The drummers can pull
+    in once, play while some groups go by, and rejoin behind them. That
+    brings the drums nearer to the dancers at the back.
+    """
+  choosing = """
+    Press b in the lineup, and choose how many groups they let by. With
+    0 they skip the bay. A different number is one change. A move that
+    leaves too few groups behind them lowers the number to fit.
+    """
+  the_hole = """
+    Drummers in the bay are off the avenue, but can still be heard. The
+    groups on either side are now neighbors, and have a hole to close
+    or share. If the drummers were leading, the next group leads.
+    """
+  rejoining = """
+    The last group to go by holds back for nobody, and the one after it
+    waits 1 m short of the bay. The drummers are back once that last
+    group is 1 m beyond the bay. The clock waits for them too.
+    """
+  judges = """
+    Drummers in the bay fill no gap. A judge marks each pair of
+    neighbors once, and so may mark two gaps ahead of one group.
+    """
+  [
+    ("Bay", the_bay),
+    ("Choose", choosing),
+    ("Hole", the_hole),
+    ("Rejoin", rejoining),
+    ("Judges", judges),
   ]
 }

@@ -62,14 +62,7 @@ fn handle_events(edit play: Play, is_held: Bool) {
     play.playback.follow_by(step, column)
   }
 
-  if ui.is_pressed(:left) or ui.is_pressed(:char('h')) {
-    play.playback.seek_by(-wind_seconds, duration)
-  }
-
-  if ui.is_pressed(:right) or ui.is_pressed(:char('l')) {
-    play.playback.seek_by(wind_seconds, duration)
-  }
-
+  if chrome.horizontal_step() is some(step) { play.playback.seek_by(step * wind_seconds, duration) }
   if ui.is_pressed(:char(' ')) { play.playback.is_paused = not play.playback.is_paused }
   if ui.is_pressed(:char('f')) { play.playback.is_fast = not play.playback.is_fast }
   if ui.is_pressed(:enter) or ui.is_pressed(:escape) { play.review() }
