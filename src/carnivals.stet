@@ -2,7 +2,7 @@
 import ./looks
 import ./school { Avenue, Carnival, Group, Judge, meter }
 
-pub const all: List<Carnival> = [river(), moon(), ants(), firefly()]
+pub const all: List<Carnival> = [river(), moon(), ants(), firefly(), kite()]
 
 fn river() -> Carnival {
   Carnival {
@@ -297,6 +297,92 @@ fn firefly() -> Carnival {
         Judge { name: "Dona Célia", position: 60 * meter, tolerance: 11 },
         Judge { name: "Seu Bento", position: 130 * meter, tolerance: 12 },
         Judge { name: "Dona Iara", position: 200 * meter, tolerance: 11 },
+      ],
+    },
+  }
+}
+
+fn kite() -> Carnival {
+  Carnival {
+    theme: "The Kite Who Borrowed the Wind",
+    advice: "The drums can't reach everyone at once. From the bay, they reach each in turn.",
+    chapters: ["Calm", "Breeze", "Gale", "Landing"],
+    groups: [
+      Group {
+        name: "Storm Clouds",
+        look: looks.clouds,
+        kind: :wing,
+        weight: :heavy,
+        chapter: 3,
+        about: "Gray cotton by the bale, and it's heavier when it rains.",
+      },
+      Group {
+        name: "Windmill",
+        look: looks.windmill,
+        kind: :float,
+        weight: :medium,
+        chapter: 2,
+        about: "The sails turn, as long as two uncles keep pedaling.",
+      },
+      Group {
+        name: "Washerwomen",
+        look: looks.laundry,
+        kind: :wing,
+        weight: :heavy,
+        chapter: 1,
+        about: "They carry the hill's wet sheets, and pray for a breeze.",
+      },
+      Group {
+        name: "Lost Umbrellas",
+        look: looks.umbrellas,
+        kind: :wing,
+        weight: :heavy,
+        chapter: 4,
+        about: "Six apiece, all inside out, from the lost and found.",
+      },
+      Group {
+        name: "Weathervanes",
+        look: looks.vanes,
+        kind: :performers,
+        weight: :light,
+        chapter: 2,
+        pause: 26,
+        about: "They show every judge which way the wind blows. They never agree.",
+      },
+      Group {
+        name: "Runaway Kite",
+        look: looks.kite,
+        kind: :float,
+        weight: :light,
+        chapter: 3,
+        about: "Its tail is every necktie that the old guard could spare.",
+      },
+      Group {
+        name: "Kite Makers",
+        look: looks.spools,
+        kind: :wing,
+        weight: :medium,
+        chapter: 1,
+        about: "Bamboo, string and glue, much of it in their hair.",
+      },
+      Group {
+        name: "Dandelions",
+        look: looks.dandelions,
+        kind: :wing,
+        weight: :light,
+        chapter: 2,
+        about: "The smallest dancers, who lose a little fluff at every step.",
+      },
+      drummers(),
+    ],
+    avenue: Avenue {
+      length: 300 * meter,
+      time_limit: 1035,
+      bay_start: 130 * meter,
+      judges: [
+        Judge { name: "Dona Iara", position: 60 * meter, tolerance: 12 },
+        Judge { name: "Seu Otávio", position: 190 * meter, tolerance: 11 },
+        Judge { name: "Seu Bento", position: 255 * meter, tolerance: 11 },
       ],
     },
   }

@@ -23,21 +23,34 @@ test "the judges sit along the avenue, in order" {
   expect positions.is_sorted() and positions.all(position => 0 < position < avenue.length)
 }
 
-// A perfect order for each carnival, found by trying every order that keeps the story in sequence.
-const solutions: List<List<Int>> = [
-  [1, 2, 4, 3, 5, 0],
-  [4, 6, 0, 3, 1, 7, 5, 2],
-  [2, 6, 1, 5, 4, 8, 3, 7, 0],
-  [2, 4, 3, 7, 5, 8, 0, 6, 9, 1],
+test "each bay is where it should be, and the fifth is out of every judge's sight" {
+  expect all[..4].map(carnival => (carnival.avenue.bay_start, carnival.avenue.bay_end()))
+    == [(1000, 2800), (8000, 9800), (1000, 2800), (8000, 9800)]
+
+  avenue = all[4].avenue
+  for judge in avenue.judges {
+    expect judge.position + 1500 < avenue.bay_start or avenue.bay_end() < judge.position - 1500
+  }
+}
+
+// A perfect order and number for each carnival, found by trying every order that keeps the story in
+// sequence.
+const solutions: List<(List<Int>, Size)> = [
+  ([1, 2, 4, 3, 5, 0], 0),
+  ([4, 6, 0, 3, 1, 7, 5, 2], 0),
+  ([2, 6, 1, 5, 4, 8, 3, 7, 0], 0),
+  ([2, 4, 3, 7, 5, 8, 0, 6, 9, 1], 0),
+  ([6, 2, 4, 8, 7, 1, 0, 5, 3], 3),
 ]
 
 test "every carnival has a perfect order, and starts far from it" {
   index = each(0..all.size)
   carnival = all[index]
-  expect solutions[index].sorted() == List.filled_by(carnival.groups.size, place => Int(place))
+  (order, let_by) = solutions[index]
+  expect order.sorted() == List.filled_by(carnival.groups.size, place => Int(place))
 
-  solved = solutions[index].map(group => carnival.groups[group])
-  expect score_parade(march(solved, carnival.avenue)).score() == 100
+  solved = order.map(group => carnival.groups[group])
+  expect score_parade(march(solved, carnival.avenue, let_by)).score() == 100
   expect score_parade(march(carnival.groups, carnival.avenue)).score() < 70
 }
 
@@ -48,8 +61,8 @@ test "sorting by chapter isn't enough to win" {
 }
 
 // Returns the score. Returning at all shows that the parade ended.
-fn check_order(carnival: Carnival, lineup: [Group]) -> Int {
-  parade = march(lineup, carnival.avenue)
+fn check_order(carnival: Carnival, lineup: [Group], let_by: Size = 0) -> Int {
+  parade = march(lineup, carnival.avenue, let_by)
   expect parade.duration() < 30 * 60
   card = score_parade(parade)
   for mark in card.marks {
@@ -81,7 +94,37 @@ test "a shuffled order of any carnival gets to the end" (seed: u32) {
     var lineup = copy carnival.groups, rng = random.new(seed)
     rng.shuffle(edit lineup)
     _ = check_order(carnival, lineup)
+    _ = check_order(carnival, lineup, rng.below(school.groups_behind_drummers(lineup) + 1))
   }
+}
+
+// Each order that begins with `placed`, and tells the story in sequence.
+fn orders_in_sequence(placed: [Group], waiting: [Group]) -> List<List<Group>> {
+  if not placed.filter_map(group => group.chapter).is_sorted() { return [] }
+  if waiting.is_empty() { return [copy placed] }
+
+  var orders = List<List<Group>>()
+  for next, group in waiting {
+    orders += orders_in_sequence(placed + [group], waiting[..next] + waiting[next + 1..])
+  }
+
+  orders
+}
+
+// It's proved that no other order can win.
+test "the fifth carnival has at least ten ways to win, and every one uses the bay" {
+  orders = orders_in_sequence([], all[4].groups)
+  expect all[4].groups.size == 9 and orders.size == 2 * 6 * 2 * 9
+
+  var wins = 0
+  for lineup in orders {
+    expect check_order(all[4], lineup) < 95
+    for let_by in 1..=school.groups_behind_drummers(lineup) {
+      if check_order(all[4], lineup, let_by) >= 95 { wins += 1 }
+    }
+  }
+
+  expect wins >= 10
 }
 
 // The parade of a carnival's groups in this order, which is their names from first to last.

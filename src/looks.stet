@@ -29,6 +29,13 @@ pub const old_guard = Look { tag: "Guard", color: 255, picture: ["▁▄▁▁�
 pub const sparks = Look { tag: "Spark", color: 203, picture: [" § § "] }
 pub const candles = Look { tag: "Candle", color: 223, picture: ["¡  ¡  "] }
 
+pub const laundry = Look { tag: "Wash", color: 195, picture: ["▀█─▀█─"] }
+pub const spools = Look { tag: "Makers", color: 180, picture: [" ◊  ◊ "] }
+pub const vanes = Look { tag: "Vanes", color: 214, picture: ["«┬ ┬»"] }
+pub const dandelions = Look { tag: "Fluff", color: 229, picture: [":*::*:"] }
+pub const clouds = Look { tag: "Storm", color: 103, picture: ["░▒▓▓▒░"] }
+pub const umbrellas = Look { tag: "Brolly", color: 141, picture: ["╰┬╯╰┬╯"] }
+
 pub const steamer = Look {
   tag: "Steamer",
   color: 230,
@@ -75,4 +82,16 @@ pub const sun = Look {
   tag: "Sun",
   color: 214,
   picture: [` \  │  / `, `─ ▄███▄ ─`, ` ▐█████▌ `, `~~~~~~~~~`],
+}
+
+pub const windmill = Look {
+  tag: "Windmill",
+  color: 150,
+  picture: [`  ▚   ▞  `, `   ▚●▞   `, `   ▞█▚   `, `  ▞▟█▙▚  `],
+}
+
+pub const kite = Look {
+  tag: "Kite",
+  color: 204,
+  picture: [`     ◢█◣ `, `    ◀█┼█▶`, `  ~§~◥█◤ `, `§~    │  `],
 }

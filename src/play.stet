@@ -59,6 +59,7 @@ pub fn Play.move_bay_choice(edit self, step: Int) {
 }
 
 pub fn Play.accept_bay_choice(edit self) {
+  // allow(slow-guard): it looks through one lineup, for one key.
   if @bay_choice.take() is some(let_by) { @season.set_let_by(let_by) }
 }
 

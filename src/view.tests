@@ -42,6 +42,8 @@ fn line_with(screen: Str, text: Str) -> Text {
 test "the menu lists the carnivals, and Enter opens the chosen one" {
   var player = Player.new()
   expect player.screen().contains("▸ The River Who Ran Away to Sea")
+  expect player.screen().count(" groups") == 5
+  expect player.press(up).contains("▸ The Kite Who Borrowed the Wind")
   expect player.press(up).contains("▸ The Firefly Who Lit the City")
   expect player.press(enter).contains("Shadow Troupe")
 }
@@ -90,7 +92,7 @@ test "a window that's too small says so, and q still quits" {
 
 test "the group at the cursor is pictured, even in a column that's wider than the screen" {
   var player = Player.new()
-  _ = player.press("{up}{enter}")
+  _ = player.press("{up}{up}{enter}")
   for group in carnivals.all[3].groups {
     expect player.screen().lines()[21].contains(group.look.tag)
     _ = player.press(down)
@@ -146,7 +148,7 @@ test "carnival night ranks the school, and then another year begins" {
 
 test "a scorecard that's longer than the screen scrolls, and cuts off no reason" {
   var player = Player.new()
-  _ = player.press("{up}{enter}{up}{up}{up} jjj ")
+  _ = player.press("{up}{up}{enter}{up}{up}{up} jjj ")
   for _ in 0..3 {
     _ = player.go_out()
     _ = player.press(enter)

@@ -32,13 +32,17 @@ fn main() {
   wait_for(terminal, edit screen, "The River Who Ran Away to Sea")
   terminal.add("\r".bytes)
   wait_for(terminal, edit screen, "Coral Queens")
-  terminal.add("m\x1b[A\r".bytes)
+  terminal.add("m\x1b[A\x1b[A\r".bytes)
 
   // The largest carnival plays to its end on the real clock, at the faster speed.
   wait_for(terminal, edit screen, "Shadow Troupe")
   terminal.add("gf".bytes)
   wait_for(terminal, edit screen, "34 points")
   wait_for(terminal, edit screen, "Dona Célia saw 18 m between Shining City and Flag Couple")
+
+  // In the same carnival, the drummers pull into the bay and let the last two groups by.
+  terminal.add("\rbjj g".bytes)
+  wait_for(terminal, edit screen, "♫♫♫♫♫")  // on the map
   terminal.add("q".bytes)
   wait_for(terminal, edit screen, "Quit? Nothing is saved.")
   terminal.add("y".bytes)
