@@ -40,7 +40,15 @@ pub fn Column.place_at(self, rank: Int) -> Int {
 
 // The place of the next group along the avenue. The leader has none, and nor do drummers in the
 // bay.
-pub fn Column.ahead_of(self, place: Size) -> Size? { @neighbor(place, -1) }
+pub fn Column.ahead_of(self, place: Size) -> Size? {
+  claim if place < @marchers.size {
+    every ahead: Int {
+      @are_neighbors(ahead, place) == (result is some(found) and found == ahead)
+    }
+  }
+
+  @neighbor(place, -1)
+}
 
 fn Column.behind(self, place: Size) -> Size? { @neighbor(place, 1) }
 
@@ -56,16 +64,53 @@ pub fn Column.tail(self) -> Size { @place_at(@marchers.size - 1) }
 
 pub data Pair { ahead: Size, behind: Size }
 
+// Every two groups that were ever neighbors are listed, if the one behind is among the first
+// `groups`.
+pub spec fn Parade.has_all_neighbors(self, pairs: [Pair], groups: Int) -> Bool {
+  every ahead in 0..@lineup.size {
+    every behind in 0..groups {
+      if any column in @seconds { column.are_neighbors(ahead, behind) } {
+        any pair in pairs { pair.ahead == ahead and pair.behind == behind }
+      }
+    }
+  }
+}
+
+pub spec fn are_distinct(pairs: [Pair]) -> Bool {
+  every later in 0..pairs.size {
+    every earlier in 0..later { pairs[earlier] != pairs[later] }
+  }
+}
+
 // Every two groups that were ever neighbors on the avenue, once each.
 pub fn Parade.neighbors(self) -> List<Pair> {
+  claim @has_all_neighbors(result, @lineup.size) and are_distinct(result)
+
   var pairs = List<Pair>()
   for behind in 0..@lineup.size {
-    var aheads = List<Size>()
-    for column in @seconds {
-      if column.ahead_of(behind) is some(ahead) { aheads.push_unique(ahead) }
-    }
+    invariant @has_all_neighbors(pairs, behind) and are_distinct(pairs)
+    invariant every pair in pairs { pair.behind < behind }
 
-    for ahead in aheads { pairs.push(Pair { ahead, behind }) }
+    pairs.append(@pairs_ending_with(behind))
+  }
+
+  pairs
+}
+
+fn Parade.pairs_ending_with(self, behind: Size) -> List<Pair> {
+  proved require behind < @lineup.size
+  claim are_distinct(result) and every pair in result { pair.behind == behind }
+  claim every column in @seconds {
+    every ahead in 0..@lineup.size {
+      if column.are_neighbors(ahead, behind) {
+        any pair in result { pair.ahead == ahead }
+      }
+    }
+  }
+
+  var pairs = List<Pair>()
+  for column in @seconds {
+    if column.ahead_of(behind) is some(ahead) { pairs.push_unique(Pair { ahead, behind }) }
   }
 
   pairs

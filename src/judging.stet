@@ -1,5 +1,5 @@
 // Turns a parade into a scorecard. The score is perfect until a mark takes points off it.
-import ./parade { Column, Pair, Parade, full_energy }
+import ./parade { Column, Pair, Parade, are_distinct, full_energy }
 import ./school { Group, Judge, meter }
 
 part rulebook
@@ -154,12 +154,23 @@ fn gap_marks(parade: Parade) -> List<Mark> {
 }
 
 fn gap_marks_of(parade: Parade, judge: Judge, pairs: [Pair]) -> List<Mark> {
+  proved require parade.has_all_neighbors(pairs, parade.lineup.size) and are_distinct(pairs)
   claim every mark in result { reports(mark, parade, judge) }
   claim has_no_repeats(result)
   claim marks_all_seen(result, parade, judge)
 
   var marks = List<Mark>()
-  for pair in pairs {
+  for done, pair in pairs {
+    invariant every mark in marks {
+      any earlier in pairs[..done] { is_about(mark, earlier.ahead, earlier.behind) }
+    }
+
+    invariant every earlier in pairs[..done] {
+      if is_ever_seen(parade, judge, earlier.ahead, earlier.behind) {
+        any mark in marks { is_about(mark, earlier.ahead, earlier.behind) }
+      }
+    }
+
     if gap_mark(parade, judge, pair) is some(mark) { marks.push(mark) }
   }
 

@@ -2,7 +2,7 @@
 // the screen. A group's place is its index in the lineup, so place 0 starts in the lead.
 import ./school { Avenue, Group, longest_pause }
 
-part bay, proofs/ending
+part bay, proofs/ending, proofs/rejoining
 
 // The gap that groups like to keep, and the smallest that they can be squeezed into.
 const usual_gap = 400
@@ -38,14 +38,31 @@ pub fn Marcher.middle(self) -> Int { @front - @length / 2 }
 
 // Where everyone is at one second. There's no detour if the drummers skip the bay.
 pub type Column { pub readonly marchers: List<Marcher>, detour: Detour? }
-  // Each group on the avenue is wholly behind all of those before it, by a meter at least.
-  claim every ahead in 0..@marchers.size {
-    every behind in 0..@marchers.size {
-      if not @is_in_bay(ahead) and not @is_in_bay(behind) and @rank_of(ahead) < @rank_of(behind) {
-        @marchers[behind].front + 100 <= @marchers[ahead].front - @marchers[ahead].length
+  claim if @detour is some(detour) { detour.drummers < detour.last_by < @marchers.size }
+  claim is_spaced(@marchers, @detour)
+
+// Each group on the avenue is wholly behind all of those before it, by a meter at least.
+spec fn is_spaced(marchers: [Marcher], detour: Detour?) -> Bool {
+  every ahead in 0..marchers.size {
+    every behind in 0..marchers.size {
+      if goes_before(detour, ahead, behind) {
+        marchers[behind].front + 100 <= marchers[ahead].front - marchers[ahead].length
       }
     }
   }
+}
+
+// Both are on the avenue, and the first comes somewhere before the second.
+spec fn goes_before(detour: Detour?, ahead: Int, behind: Int) -> Bool {
+  some(Detour { drummers, last_by, stage }) = detour else return ahead < behind
+  match stage {
+    :coming => ahead < behind
+    :playing => ahead < behind and ahead != drummers and behind != drummers
+    :rejoined if ahead == drummers => last_by < behind
+    :rejoined if behind == drummers => ahead <= last_by
+    :rejoined => ahead < behind
+  }
+}
 
 // The column has the lineup's groups, in its order and at their full lengths.
 pub spec fn Column.is_of(self, lineup: [Group]) -> Bool {
@@ -103,13 +120,11 @@ spec fn Column.tires_fairly(self, lineup: [Group], place: Int, later: Energy) ->
   }
 }
 
-// No two groups ever share a spot, even if they aren't neighbors.
-pub proof fn nobody_overlaps(column: Column, lineup: [Group], ahead: Size, behind: Size) {
-  require column.is_of(lineup) and ahead < behind < lineup.size
-  claim column.marchers[behind].front < column.marchers[ahead].front - lineup[ahead].kind.length
-  decreases behind
-
-  if ahead + 1 < behind { nobody_overlaps(column, lineup, ahead, behind - 1) }
+// No two groups on the avenue are ever within a meter, even if they aren't neighbors.
+pub proof fn nobody_overlaps(column: Column, lineup: [Group], a: Size, b: Size) {
+  require column.is_of(lineup) and a != b and column.is_on_avenue(a) and column.is_on_avenue(b)
+  claim column.marchers[b].front + 100 <= column.marchers[a].front - lineup[a].kind.length
+    or column.marchers[a].front + 100 <= column.marchers[b].front - lineup[b].kind.length
 }
 
 // The empty stretch between two neighbors.
@@ -147,8 +162,14 @@ pub type Parade {
   claim every column in @seconds { column.is_of(@lineup) }
   claim @let_by <= school.groups_behind_drummers(@lineup)
 
+  // The drummers go through the stages of their detour in turn, and skip none.
+  claim every column in @seconds { column.keeps_to_plan(@lineup, @let_by, @avenue) }
+  claim @seconds.size > 0 and @seconds[0].stages_done() == 0
+  claim every second in 1..@seconds.size {
+    0 <= @seconds[second].stages_done() - @seconds[second - 1].stages_done() <= 1
+  }
+
   // The clock stops at the first second when everyone is over the finish line.
-  claim @seconds.size > 0
   claim every second, column in @seconds {
     (second == @seconds.size - 1)
       == every marcher in column.marchers { marcher.front - marcher.length >= @avenue.length }
@@ -190,6 +211,7 @@ pub fn march(lineup: [Group], avenue: Avenue, let_by: Size = 0) -> Parade uses n
 
   var seconds = List<Column>(), column = line_up(lineup, let_by)
   while column.marchers.any(marcher => marcher.back() < avenue.length) {
+    invariant column.keeps_to_plan(lineup, let_by, avenue)
     decreases column.work_left(lineup, avenue)
 
     next = column.after_a_second(lineup, avenue)
@@ -205,11 +227,15 @@ pub fn march(lineup: [Group], avenue: Avenue, let_by: Size = 0) -> Parade uses n
 // The column as it waits behind the starting line.
 pub fn line_up(lineup: [Group], let_by: Size = 0) -> Column {
   require let_by <= school.groups_behind_drummers(lineup)
-  claim result.is_of(lineup)
+  claim result.is_of(lineup) and result.stages_done() == 0
+  claim every avenue: Avenue { result.keeps_to_plan(lineup, let_by, avenue) }
   claim every marcher in result.marchers { marcher.energy == 10_000 }
 
   var marchers = List<Marcher>()
   for group in lineup {
+    invariant is_spaced(marchers, none)
+    invariant every marcher in marchers { marcher.front <= 0 }
+
     front = if marchers.last() is some(ahead) { ahead.back() - usual_gap } else { 0 }
     marchers.push(Marcher { front, length: group.kind.length })
   }
@@ -219,7 +245,9 @@ pub fn line_up(lineup: [Group], let_by: Size = 0) -> Column {
 
 // Groups move from the front to the back, so each one sees the room that has just been made for it.
 fn Column.after_a_second(self, lineup: [Group], avenue: Avenue) -> Column {
-  proved require @is_of(lineup)
+  proved require @is_of(lineup) and @keeps_to_plan(lineup, @let_by(), avenue)
+  claim result.keeps_to_plan(lineup, @let_by(), avenue)
+  claim 0 <= result.stages_done() - @stages_done() <= 1
   claim result.is_of(lineup) and @is_no_farther_than(result)
   claim every place, marcher in result.marchers { @tires_fairly(lineup, place, marcher.energy) }
   claim every place in 0..@marchers.size {
@@ -228,17 +256,55 @@ fn Column.after_a_second(self, lineup: [Group], avenue: Avenue) -> Column {
 
   var marchers = copy @marchers
   for rank in 0..@marchers.size {
+    invariant marchers.size == @marchers.size and is_spaced(marchers, @detour)
+    invariant every place in 0..marchers.size {
+      if @rank_of(place) < rank {
+        @has_stepped(place, marchers[place], lineup, avenue)
+      } else {
+        marchers[place] == @marchers[place]
+      }
+    }
+
     place = @place_at(rank)
-    (group, marcher) = (lineup[place], @marchers[place])
-    room = @ahead_of(place).map(ahead => marchers[ahead].back() - marcher.front)
-    var step = choose_step(group, marcher.energy, room, @gap_to_share(place))
-    if @stop_line(place, avenue) is some(line) { step = step.at_most(line - marcher.front) }
-    energy = marcher.next_energy(group, @distance_to_drums(lineup, place))
-    marchers[place] = Marcher { ..marcher.stepped(group, step, avenue), energy }
+    room = @ahead_of(place).map(ahead => marchers[ahead].back() - @marchers[place].front)
+    marchers[place] = @next_marcher(place, room, lineup, avenue)
   }
 
   detour = @detour.map(detour => Detour { ..detour, stage: detour.next_stage(marchers, avenue) })
   Column { marchers, detour }
+}
+
+// The group at `place`, a second later. `room` is the distance to the group ahead, which has moved.
+fn Column.next_marcher(self, place: Size, room: Int?, lineup: [Group], avenue: Avenue) -> Marcher {
+  proved require place < lineup.size
+  proved require @is_of(lineup) and @keeps_to_plan(lineup, @let_by(), avenue)
+  proved require if room is some(gap) {
+    gap >= 100 and if @has_room(place) { gap > usual_gap }
+  }
+
+  claim @has_stepped(place, result, lineup, avenue)
+  claim if room is some(gap) { result.front <= @marchers[place].front + gap - 100 }
+
+  (group, marcher) = (lineup[place], @marchers[place])
+  var step = choose_step(group, marcher.energy, room, @gap_to_share(place))
+  if @stop_line(place, avenue) is some(line) { step = step.at_most(line - marcher.front) }
+  energy = marcher.next_energy(group, @distance_to_drums(lineup, place))
+  Marcher { ..marcher.stepped(group, step, avenue), energy }
+}
+
+spec fn Column.has_stepped(
+  self,
+  place: Int,
+  later: Marcher,
+  lineup: [Group],
+  avenue: Avenue,
+) -> Bool {
+  0 <= place < @marchers.size
+    and later.length == @marchers[place].length
+    and later.front >= @marchers[place].front
+    and @minds_the_bay(place, later.front, avenue)
+    and @tires_fairly(lineup, place, later.energy)
+    and @keeps_going(place, later, lineup, avenue)
 }
 
 // Only dancers tire, and only once they've entered the avenue.
