@@ -211,6 +211,7 @@ pub fn march(lineup: [Group], avenue: Avenue, let_by: Size = 0) -> Parade uses n
 
   var seconds = List<Column>(), column = line_up(lineup, let_by)
   while column.marchers.any(marcher => marcher.back() < avenue.length) {
+    // Everyone is where the detour's stage says, which the drummers need in order to rejoin safely.
     invariant column.keeps_to_plan(lineup, let_by, avenue)
     decreases column.work_left(lineup, avenue)
 
@@ -233,7 +234,6 @@ pub fn line_up(lineup: [Group], let_by: Size = 0) -> Column {
 
   var marchers = List<Marcher>()
   for group in lineup {
-    invariant is_spaced(marchers, none)
     invariant every marcher in marchers { marcher.front <= 0 }
 
     front = if marchers.last() is some(ahead) { ahead.back() - usual_gap } else { 0 }

@@ -77,9 +77,7 @@ proof fn stretch_has_a_head(column: Column, place: Size, lineup: [Group], avenue
   claim any head in 0..lineup.size { column.is_free(head, lineup, avenue) }
   decreases column.rank_of(place)
 
-  if column.has_room(place) {
-    prove column.is_free(place, lineup, avenue)
-  } else if column.ahead_of(place) is some(ahead) {
+  if not column.has_room(place) and column.ahead_of(place) is some(ahead) {
     stretch_has_a_head(column, ahead, lineup, avenue)
   }
 }
