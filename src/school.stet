@@ -47,6 +47,13 @@ pub fn drummers_place(lineup: [Group]) -> Size? {
 
 // The most groups that the drummers can let by.
 pub fn groups_behind_drummers(lineup: [Group]) -> Size {
+  claim result == 0 or any group in lineup { group.kind is :drummers }
+  claim every at, group in lineup {
+    if group.kind is :drummers and lineup[..at].all(earlier => earlier.kind is not :drummers) {
+      result == lineup[at + 1..].size
+    }
+  }
+
   place = drummers_place(lineup) else return 0
   lineup.size - 1 - place
 }
