@@ -26,6 +26,8 @@ None.
 The help screen gives the scoring. Beyond that:
 - A judge sees 15 m each way, and sees a gap if any part of it is in that stretch. Gaps count in
   whole meters, rounded down. Each judge marks each pair of groups once, at the widest that they saw.
+  Two groups that have changed places are a new pair, though no carnival has a judge who could see
+  them both ways round.
 - A gap lies between neighbors on the avenue at that second, so drummers in the bay neither fill one
   nor are named in one. A judge may mark two gaps ahead of one group, if its neighbor changes.
 - The bay runs from 10 m to 28 m in the first and third carnivals, and from 80 m to 98 m in the second
@@ -38,8 +40,10 @@ The help screen gives the scoring. Beyond that:
 - The number of groups that the drummers let by is part of the order. It starts at 0, is kept from
   parade to parade and into a new year, and a replay uses the number that paraded.
 - `b` opens nothing while a group is being carried, or with no changes left. If nobody is behind the
-  drummers, it only says so. While the choice is open, the Drums column is for the order after
-  rejoining.
+  drummers, it says so until the next key, even with no changes left.
+- In that choice ↓ lets one more group by and ↑ one fewer, going round at either end. The Drums column
+  and the street below show the order after rejoining, and `u`, `g` and `s` do nothing.
+- In a parade, ↑ and ↓ follow the groups in their order at that second.
 - Groups like to be 4 m apart, and bunch up to 1 m. The leader never waits for anyone.
 - Only dancers tire, and only once they've entered the avenue. They recover within earshot of the
   drums. With no energy left they make four fifths of their pace.
@@ -56,7 +60,7 @@ The help screen gives the scoring. Beyond that:
 - "Lost last time" counts a group's tired marks and those for the gaps ahead of it, and not the story
   or the time.
 - The rival schools always score 95, 90, 80 and 65, and the player wins a tie.
-- Trying a carnival again starts from the last lineup. Seasons and best scores last until the player
+- Trying a carnival again starts from the last order. Seasons and best scores last until the player
   quits, and nothing is saved.
 - Until a new year's first rehearsal, carnival night counts as the last parade. "Lost last time"
   shows its marks, and `s` opens its scorecard as it was. Its replay and its moments show the order
