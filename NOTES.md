@@ -1,7 +1,10 @@
 # Notes
 
 ## Open questions
-None.
+- What should `r` do when the best order is more than three changes from the last parade's? That can
+  happen after the second or third rehearsal. Bringing it back would break rule 6, so for now `r`
+  changes nothing, keeps any changes that I've made, and says "Rehearsal 1, which scored 99, is more
+  than 3 changes away." It doesn't settle for the next best rehearsal, or go part of the way.
 
 ## Rules that must always hold
 1. No two groups on the avenue come within a meter or pass through one another, and nobody walks
@@ -21,6 +24,10 @@ None.
     lineup, my changes left, my rehearsals or my best score.
 11. The drummers leave the avenue only at the bay, once at most, and come back right behind exactly
     the groups that I let by. Nobody else changes places.
+12. An order that `r` brings back is exactly the one that paraded, number included, and scores the
+    same again.
+13. `r` never changes an earlier parade, its scorecard, the rehearsals that I have left or the menu's
+    best score.
 
 ## Other rules
 The help screen gives the scoring. Beyond that:
@@ -42,7 +49,7 @@ The help screen gives the scoring. Beyond that:
 - `b` opens nothing while a group is being carried, or with no changes left. If nobody is behind the
   drummers, it says so until the next key, even with no changes left.
 - In that choice ↓ lets one more group by and ↑ one fewer, going round at either end. The Drums column
-  and the street below show the order after rejoining, and `u`, `g` and `s` do nothing.
+  and the street below show the order after rejoining, and `u`, `r`, `g` and `s` do nothing.
 - In a parade, ↑ and ↓ follow the groups in their order at that second.
 - Groups like to be 4 m apart, and bunch up to 1 m. The leader never waits for anyone.
 - Only dancers tire, and only once they've entered the avenue. They recover within earshot of the
@@ -57,6 +64,12 @@ The help screen gives the scoring. Beyond that:
   unused changes don't carry over.
 - A move that leaves too few groups behind the drummers lowers the number to fit, as part of that one
   change. Undo restores both.
+- In the lineup, `r` brings back the order of this year's best rehearsal, which of equal scores is the
+  latest. It takes back my changes, and then makes as few as I could have by hand. They count as
+  mine, and `u` takes them back one at a time. The cursor stays on its row.
+- Until a new year's first rehearsal, `r` chooses among last year's four parades, however many changes
+  that takes. It does nothing before a carnival's first parade, or while a group is being carried.
+- What `r` did is said in place of the carnival's advice, until the next key, which does its usual job.
 - "Lost last time" counts a group's tired marks and those for the gaps ahead of it, and not the story
   or the time.
 - The rival schools always score 95, 90, 80 and 65, and the player wins a tie.
