@@ -4,6 +4,8 @@ import ./judging { Scorecard, score_parade }
 import ./parade { Parade, march }
 import ./school { Avenue, Carnival, Group }
 
+part way_back
+
 pub const rehearsals = 3
 pub const changes_allowed = 3
 

@@ -1,3 +1,4 @@
+import random
 import ./carnivals
 import ./samples { avenue, wing }
 
@@ -133,4 +134,153 @@ test "the number parades, and is kept from parade to parade and into a new year"
   expect season.order.let_by == 2
   expect season.last_year.map(outing => outing.parade.let_by) == [0, 2, 2, 2]
   expect season.last_year[1].value == season.last_year[3].value
+}
+
+// The first carnival's groups, by their places in its starting order.
+fn river(places: [Int], let_by: Size = 0) -> Order {
+  Order { lineup: places.map(place => carnivals.all[0].groups[place]), let_by }
+}
+
+// Makes the changes by hand, so they have to be free or few enough.
+fn Season.arrange(edit self, order: Order) {
+  for to, group in order.lineup {
+    from = @order.lineup.find(group) else panic("no {group.name}")
+    if from != to { @move(from, to) }
+  }
+
+  if @order != order { @set_let_by(order.let_by) }
+}
+
+test "the best outing has the highest score, and is the latest of equals" {
+  // These numbers score 85, 99 and 92.
+  (numbers, best) = each(([1, 0, 2], 0), ([0, 1, 2], 1), ([0, 2, 1], 2), ([2, 2, 0], 1))
+  var season = Season.new(carnivals.all[0])
+  for number in numbers {
+    season.arrange(river([1, 2, 4, 5, 3, 0], number))
+    season.go_out()
+  }
+
+  expect season.best_index() == best
+}
+
+// The first carnival, after one rehearsal in its perfect order.
+fn season_rehearsed_perfectly() -> Season {
+  var season = Season.new(carnivals.all[0])
+  season.arrange(river([1, 2, 4, 3, 5, 0]))
+  season.go_out()
+  season
+}
+
+test "the way back may be shorter than the way there, and replaces the changes made since" {
+  var season = season_rehearsed_perfectly()
+  for count in [3, 2] {
+    for _ in 0..count { season.move(0, 5) }
+    season.go_out()
+  }
+
+  last = copy season.order
+  for _ in 0..each(0..=3) { season.move(1, 3) }
+  expect season.bring_back_best()
+  expect season.order == river([1, 2, 4, 3, 5, 0]) and season.changes_left() == 2
+  season.undo()
+  expect season.order == last and season.changes_left() == 3
+}
+
+test "a best order that's more than three changes away changes nothing" {
+  var season = season_rehearsed_perfectly()
+
+  // Turning it back to front takes five moves.
+  for (first, end) in [(0, 3), (3, 5)] {
+    for to in first..end { season.move(5, to) }
+    season.go_out()
+  }
+
+  for _ in 0..each(0..=3) { season.move(1, 3) }
+  before = copy season
+  expect not season.bring_back_best() and season == before
+}
+
+// An order as plain numbers: each group's place in the lineup that paraded, and the bay's number.
+type PlainOrder = (List<Int>, Int)
+
+// Every order that up to three changes by hand can make, with the fewest that do. It tries them
+// all, with none of the season's code.
+fn fewest_by_hand(groups: Size, drummers: Int, let_by: Int) -> Map<PlainOrder, Int> {
+  start: PlainOrder = (List.filled_by(groups, place => Int(place)), let_by)
+  var fewest = Map.of_pairs([(start, 0)])
+  for changes in 1..=3 {
+    for (places, number) in fewest.keys() {
+      for other in 0..=plain_behind(places, drummers) {
+        _ = fewest.get_or_insert((places, other), changes)
+      }
+
+      for from in 0..groups {
+        for to in 0..groups {
+          var next = copy places
+          next.insert(to, next.remove(from))
+          _ = fewest.get_or_insert((next, min(number, plain_behind(next, drummers))), changes)
+        }
+      }
+    }
+  }
+
+  fewest
+}
+
+fn plain_behind(places: [Int], drummers: Int) -> Int {
+  places.size - 1 - (places.find(drummers) else panic("no drummers"))
+}
+
+// A season whose one rehearsal had the drummers at this place.
+fn rehearsed(carnival: Size, drummers: Size, let_by: Size) -> Season {
+  var season = Season.new(carnivals.all[carnival])
+  season.move(school.drummers_place(season.order.lineup) else panic("no drummers"), drummers)
+  season.set_let_by(let_by)
+  season.go_out()
+  season
+}
+
+// `fewest` is none if the goal is out of reach.
+fn Season.expect_way(self, goal: PlainOrder, fewest: Int?) {
+  order = Order { lineup: goal.0.map(place => @order.lineup[place]), let_by: goal.1 }
+  var season = copy self
+  expect season.reach_in_fewest(order) == (fewest is not none)
+  expect season.order == if fewest is none { @order } else { order }
+  expect season.changes_left() == 3 - (fewest else 0)
+}
+
+fn all_arrangements(places: [Int]) -> List<List<Int>> {
+  if places.is_empty() { return [[]] }
+  places.flat_map(first => {
+    all_arrangements(places.filter(place => place != first)).map(rest => [first] + rest)
+  })
+}
+
+// Only the drummers' place and the number tell one start from another.
+test "between any two orders of six groups, the way is as short as any by hand" {
+  set_time_limit(120s)
+  drummers = each(0..6)
+  let_by = each(0..6 - drummers)
+  season = rehearsed(0, drummers, let_by)
+  fewest = fewest_by_hand(6, drummers, let_by)
+  for places in all_arrangements([0, 1, 2, 3, 4, 5]) {
+    for number in 0..=plain_behind(places, drummers) {
+      season.expect_way((places, number), fewest.get((places, number)))
+    }
+  }
+}
+
+test "with ten groups, the way is as short as any by hand" {
+  set_time_limit(120s)
+  (drummers, let_by) = each((0, 9), (2, 3), (4, 5), (7, 1), (9, 0))
+  season = rehearsed(3, drummers, let_by)
+  fewest = fewest_by_hand(10, drummers, let_by)
+  var rng = random.new(17)
+  for _ in 0..200 {
+    var places = List.filled_by(10, place => Int(place))
+    for _ in 0..rng.below(6) { places.insert(rng.below(10), places.remove(rng.below(10))) }
+    for number in 0..=plain_behind(places, drummers) {
+      season.expect_way((places, number), fewest.get((places, number)))
+    }
+  }
 }

@@ -1,0 +1,82 @@
+// Bringing back the best order. The way back goes by the player's own moves and numbers, so the
+// season counts them, and undoes them, like any others.
+part of season
+
+fn Outing.order(self) -> Order { Order { lineup: @parade.lineup, let_by: @parade.let_by } }
+
+// Which of the recent outings has the highest score. Of equal scores, it's the latest.
+pub fn Season.best_index(self) -> Size {
+  require @has_paraded()
+
+  outings = @recent_outings()
+  var best: Size = 0
+  for index, outing in outings {
+    if outing.card.score() >= outings[best].card.score() { best = index }
+  }
+
+  best
+}
+
+// Takes back the changes since the last parade, and makes those that lead to the best order.
+// Returns false, and changes nothing, if that would take more changes than a rehearsal allows.
+pub fn Season.bring_back_best(edit self) -> Bool {
+  require @has_paraded() and not @is_over()
+
+  goal = @recent_outings()[@best_index()].order()
+  var draft = copy self
+  while not draft.earlier_orders.is_empty() { draft.undo() }
+  if not draft.reach_in_fewest(goal) { return false }
+  self = draft
+  true
+}
+
+// Returns false, and changes nothing, if it would take more changes than a rehearsal allows.
+fn Season.reach_in_fewest(edit self, goal: Order) -> Bool {
+  for changes in 0..=changes_allowed {
+    if @reach_within(goal, changes) { return true }
+  }
+
+  false
+}
+
+// A move may lower the number, which can save a change or cost one. So equally short ways to the
+// same lineup aren't equally good, and this tries them all. Setting the number last is never worse.
+fn Season.reach_within(edit self, goal: Order, changes: Size) -> Bool {
+  if @order == goal { return true }
+  if changes == 0 or moves_apart(@order.lineup, goal.lineup) > changes { return false }
+  if @order.lineup == goal.lineup {
+    @set_let_by(goal.let_by)
+    return true
+  }
+
+  groups = @order.lineup.size
+  for from in 0..groups {
+    for to in 0..groups {
+      if from == to { continue }
+      @move(from, to)
+      if @reach_within(goal, changes - 1) { return true }
+      @undo()
+    }
+  }
+
+  false
+}
+
+// The fewest moves from one lineup to the other. The groups that stay put are the longest
+// subsequence that the two have in common, and each of the others moves once.
+fn moves_apart(lineup: [Group], goal: [Group]) -> Int {
+  // For each length of the goal's front, how many of the groups so far can stay put in it.
+  var staying = List.filled(goal.size + 1, 0)
+  for group in lineup {
+    before = copy staying
+    for place, wanted in goal {
+      staying[place + 1] = if group == wanted {
+        before[place] + 1
+      } else {
+        max(before[place + 1], staying[place])
+      }
+    }
+  }
+
+  lineup.size - staying[goal.size]
+}
