@@ -200,6 +200,34 @@ test "a best order that's more than three changes away changes nothing" {
   expect not season.bring_back_best() and season == before
 }
 
+test "a new year brings back last year's best from any distance, and undo leads to carnival night" {
+  var season = season_rehearsed_perfectly()
+  for (first, end) in [(0, 2), (2, 4), (4, 5)] {
+    for to in first..end { season.move(5, to) }
+    season.go_out()
+  }
+
+  season.start_again()
+  night = copy season
+  for _ in 0..each(0, 20) { season.move(1, 3) }
+  expect season.bring_back_best()
+  expect season.order == river([1, 2, 4, 3, 5, 0]) and season.changes_left() is none
+
+  for _ in 0..5 { season.undo() }
+  expect season == night
+}
+
+test "while changes are free, any order and number can be reached" (index: u8, seed: u32) {
+  var season = Season.new(carnivals.all[index % carnivals.all.size]), rng = random.new(seed)
+  for _ in 0..2 {
+    var lineup = copy season.order.lineup
+    rng.shuffle(edit lineup)
+    goal = Order { lineup, let_by: rng.below(school.groups_behind_drummers(lineup) + 1) }
+    season.reach_freely(goal)
+    expect season.order == goal
+  }
+}
+
 // An order as plain numbers: each group's place in the lineup that paraded, and the bay's number.
 type PlainOrder = (List<Int>, Int)
 

@@ -25,9 +25,24 @@ pub fn Season.bring_back_best(edit self) -> Bool {
   goal = @recent_outings()[@best_index()].order()
   var draft = copy self
   while not draft.earlier_orders.is_empty() { draft.undo() }
-  if not draft.reach_in_fewest(goal) { return false }
+  if draft.changes_left() is none {
+    draft.reach_freely(goal)
+  } else if not draft.reach_in_fewest(goal) {
+    return false
+  }
+
   self = draft
   true
+}
+
+// Fills the places from the front, for when changes are free.
+fn Season.reach_freely(edit self, goal: Order) {
+  for place, group in goal.lineup {
+    behind = @order.lineup[place..].find(group) else panic("every order has the same groups")
+    @move(place + behind, place)
+  }
+
+  @set_let_by(goal.let_by)
 }
 
 // Returns false, and changes nothing, if it would take more changes than a rehearsal allows.
