@@ -5,6 +5,9 @@ import ./season { Order, Outing, Season }
 
 pub type Screen = lineup | watching | scorecard
 
+// What the lineup says about the last key, until the next one.
+pub type Notice = nobody_behind_drummers | best_is_back | best_is_too_far
+
 pub data Play {
   season: Season,
   screen: Screen = :lineup,
@@ -13,8 +16,7 @@ pub data Play {
   carried_from: Size? = none,
   // The number of groups to let by, while that choice is open. The season hears once it's accepted.
   bay_choice: Size? = none,
-  // The player has just asked for that choice, and there's nobody behind the drummers.
-  is_bay_refused: Bool = false,
+  notice: Notice? = none,
   playback: Playback = Playback {},
   selected_mark: Size = 0,
   // Only carnival nights count.
@@ -47,7 +49,7 @@ pub fn Play.put_back(edit self) {
 
 pub fn Play.open_bay_choice(edit self) {
   if school.groups_behind_drummers(@season.order.lineup) == 0 {
-    @is_bay_refused = true
+    @notice = :nobody_behind_drummers
   } else if @season.can_change() {
     @bay_choice = @season.order.let_by
   }
@@ -61,6 +63,11 @@ pub fn Play.move_bay_choice(edit self, step: Int) {
 pub fn Play.accept_bay_choice(edit self) {
   // allow(slow-guard): it looks through one lineup, for one key.
   if @bay_choice.take() is some(let_by) { @season.set_let_by(let_by) }
+}
+
+pub fn Play.bring_back_best(edit self) {
+  if not @season.has_paraded() { return }
+  @notice = if @season.bring_back_best() { :best_is_back } else { :best_is_too_far }
 }
 
 pub fn Play.latest(self) -> read Outing {

@@ -556,7 +556,7 @@ fn act(edit player: Player, edit model: Model, action: Action) {
     }
     :change_mind(from, to) => {
       player.carry(from, to)
-      if can_change { _ = player.press("ugsb") }  // These do nothing while a group is in the air.
+      if can_change { _ = player.press("urgsb") }  // These do nothing while a group is in the air.
       _ = player.press(escape)
     }
     :let_by(steps, accepts) => {
@@ -567,7 +567,7 @@ fn act(edit player: Player, edit model: Model, action: Action) {
       if behind == 0 or not can_change { return }
 
       // These letters do nothing while the choice is open.
-      _ = player.press(down.repeat(steps) + "ugsb" + if accepts { enter } else { escape })
+      _ = player.press(down.repeat(steps) + "urgsb" + if accepts { enter } else { escape })
       number = (model.let_by + steps) % (behind + 1)
       if accepts and number != model.let_by {
         model.before_changes.push((model.lineup, model.let_by))
@@ -816,12 +816,13 @@ test "the question outlasts a change in the window's size" {
 fn player_with(carnival: Size, order: Str) -> Player {
   var player = Player.new()
   _ = player.press(down.repeat(carnival) + enter)
-  for to, name in order.split_text(", ").list() {
-    from = player.order().find(name) else panic("no {name}")
-    player.app.plays[carnival].season.move(from, to)
-  }
-
+  for to, name in order.split_text(", ").list() { player.move(name, to) }
   player
+}
+
+fn Player.move(edit self, name: Str, to: Size) {
+  from = @order().find(name) else panic("no {name}")
+  @app.plays[@app.selected].season.move(from, to)
 }
 
 // Opens the choice, and goes to this number.
@@ -959,4 +960,180 @@ test "the number is kept into a new year, and a replay uses the one that paraded
   expect replay.lines()[15].contains("♫♫♫♫♫")
 
   expect player.press("m{down}{enter}").contains("Bay at 80 m: the drummers let 0 by")
+}
+
+const order_a = "Raindrops, Paddle Steamer, Leaping Fish, Drummers, Whirlpool, Coral Queens"
+const order_b = "Flag Couple, Full Moon, Drummers, Lamplighters, Fruit Sellers, Alley Cats, Sleepwalkers, Great Rooster"
+
+// Holds the next parade, checks its score, and goes back to the lineup.
+fn Player.parade_for(edit self, score: Int) {
+  expect @go_out().lines()[2].starts_with(" {score} points")
+  _ = @press(enter)
+}
+
+// Parades the order once with each number, for the score that's beside it.
+fn player_after(carnival: Size, order: Str, parades: [(Size, Int)]) -> Player {
+  var player = player_with(carnival, order)
+  for (let_by, score) in parades {
+    _ = player.accept(let_by)
+    player.parade_for(score)
+  }
+
+  player
+}
+
+// `changes` is how the line about the changes left begins.
+fn expect_order(screen: Str, order: Str, let_by: Size, changes: Str) {
+  lines = screen.lines()
+  for place, name in order.split_text(", ").list() { expect lines[3 + place].contains(" {name} ") }
+  expect lines[13].contains("the drummers let {let_by} by")
+  expect lines[1].trim().starts_with(changes)
+}
+
+test "r brings back the best rehearsal, by changes that u takes back one at a time" {
+  var player = player_after(0, order_a, [(1, 99)])
+  player.move("Coral Queens", 0)
+  _ = player.accept(0)
+  player.parade_for(58)
+  last = player.order().join(", ")
+
+  screen = player.press("r")
+  expect_order(screen, order_a, 1, "1 change left.")
+  expect screen.contains("Back to rehearsal 1, which scored 99.")
+  expect player.press("s").contains("58 points")
+  expect player.press(enter + "u").contains("2 changes left.")
+  expect last.starts_with("Coral Queens")
+  expect_order(player.press("u"), last, 0, "3 changes left.")
+
+  card = player.press("rg" + enter)
+  expect card.contains("Rehearsal 3 of 3") and squeezed(card).contains("99 points in 10:34")
+}
+
+test "r works with no changes left, and again changes nothing more" {
+  var player = player_after(0, order_a, [(1, 99)])
+  for number in [2, 0] { _ = player.accept(number) }
+  player.move("Coral Queens", 0)
+  expect player.screen().contains("No changes left.")
+
+  screen = player.press("r")
+  expect_order(screen, order_a, 1, "3 changes left.")
+  expect player.press("r") == screen
+  undone = player.press("u")
+  expect_order(undone, order_a, 1, "3 changes left.")
+  expect not undone.contains("Back to")
+}
+
+test "r spends a change on a number that a move had lowered" {
+  var player = player_after(0, order_a, [(1, 99)])
+  player.move("Drummers", 5)
+  expect player.let_by() == 0
+  player.parade_for(94)
+  expect_order(player.press("r"), order_a, 1, "1 change left.")
+}
+
+test "r spends no change on a number that its move lowers" {
+  order = "Raindrops, Paddle Steamer, Leaping Fish, Whirlpool, Coral Queens, Drummers"
+  var player = player_with(0, order)
+  player.parade_for(94)
+  player.move("Drummers", 1)
+  _ = player.accept(3)
+  player.parade_for(92)
+  expect_order(player.press("r"), order, 0, "2 changes left.")
+}
+
+test "of equal scores, r brings back the latest" {
+  var player = player_after(1, order_b, [(0, 100), (1, 100), (5, 92)])
+  screen = player.press("r")
+  expect_order(screen, order_b, 1, "2 changes left.")
+  expect screen.contains("Back to rehearsal 2, which scored 100.")
+  card = player.go_out()
+  expect card.contains("Carnival night") and squeezed(card).contains("100 points in 14:45")
+}
+
+test "r may spend all three changes" {
+  var player = player_after(1, order_b, [(0, 100)])
+  player.move("Full Moon", 7)
+  player.move("Great Rooster", 0)
+  player.move("Alley Cats", 4)
+  expect player.order().join(", ")
+    == "Great Rooster, Flag Couple, Drummers, Lamplighters, Alley Cats, Fruit Sellers, "
+      + "Sleepwalkers, Full Moon"
+  player.parade_for(42)
+  _ = player.accept(2)
+  expect_order(player.press("r"), order_b, 0, "No changes left.")
+}
+
+test "r chooses among last year's parades, until the new year's first rehearsal" {
+  var player = player_after(0, order_a, [(0, 85), (1, 99), (2, 92), (0, 85)])
+  player.move("Coral Queens", 0)
+  screen = player.press("r")
+  expect_order(screen, order_a, 1, "Move as many groups as you like.")
+  expect screen.contains("Back to rehearsal 2, which scored 99.")
+  expect player.press("s").contains("85 points")
+  expect line_with(player.press(enter + "m"), "The River").trim().ends_with("best 85")
+
+  _ = player.press(enter)
+  _ = player.accept(2)
+  player.parade_for(92)
+  later = player.press("r")
+  expect_order(later, order_a, 2, "3 changes left.")
+  expect later.contains("Back to rehearsal 1, which scored 92.")
+}
+
+test "r may bring back carnival night" {
+  var player = player_after(0, order_a, [(0, 85), (2, 92), (0, 85), (1, 99)])
+  player.move("Coral Queens", 0)
+  screen = player.press("r")
+  expect_order(screen, order_a, 1, "Move as many groups as you like.")
+  expect screen.contains("Back to carnival night, which scored 99.")
+}
+
+test "r does nothing before a parade, with a group in the air or with the bay's choice open" {
+  var player = Player.new()
+  moved = player.press("{up}{up}{enter} j ")
+  expect player.press("r") == moved
+  rehearsed = player.order().join(", ")
+
+  _ = player.press("g{enter}{enter}jj j ")
+  for opening in [" j", "bj"] {
+    busy = player.press(opening)
+    expect busy.contains("Esc")
+    expect player.press("r") == busy
+    expect player.press(escape).contains("2 changes left.")
+  }
+
+  screen = player.press("r")
+  expect player.order().size == 10
+  expect_order(screen, rehearsed, 0, "3 changes left.")
+  score = player.app.plays[3].latest().card.score()
+  expect screen.lines()[15].trim() == "Back to rehearsal 1, which scored {score}."
+  player.expect_nothing_cut_off()
+}
+
+test "r leaves the cursor on its row, and the next key clears the notice and does its usual job" {
+  var player = player_after(0, order_a, [(1, 99)])
+  var twin = player_after(0, order_a, [(1, 99)])
+  _ = twin.press("jj")
+  expect player.press(" jj r").lines()[5].contains("▸ ██ Leaping Fish")
+
+  for key in each("j", " ", "b", "x", "s{enter}", "??", "m{enter}", "qn").chars {
+    expect player.press("{key}") == twin.press("{key}") and player.app == twin.app
+  }
+}
+
+test "r says so if the best order is more than three changes away, and keeps my changes" {
+  var player = player_after(0, order_a, [(1, 99)])
+  for (first, second, to) in [("Coral Queens", "Whirlpool", 0), ("Drummers", "Leaping Fish", 2)] {
+    player.move(first, to)
+    player.move(second, to + 1)
+    _ = player.press("g{enter}{enter}")
+  }
+
+  before = player.press(" j ")
+  screen = player.press("r")
+  expect screen.lines()[15].trim()
+    == "Can't go back to rehearsal 1, which scored 99: it takes more than 3 changes."
+  expect screen.lines()[..15] == before.lines()[..15] and screen.contains("2 changes left.")
+  player.expect_nothing_cut_off()
+  expect player.press("x") == before
 }

@@ -39,10 +39,10 @@ pub fn show(edit play: Play) {
 }
 
 fn handle_keys(edit play: Play) {
-  if play.is_bay_refused {
+  if play.notice is not none {
     // The next key clears the notice, and still does what it usually does.
     ui.intercept_keys(_ => {
-      play.is_bay_refused = false
+      play.notice = none
       false
     })
   }
@@ -59,6 +59,7 @@ fn handle_keys(edit play: Play) {
     if ui.is_pressed(:char(' ')) or ui.is_pressed(:enter) { play.pick_up() }
     if ui.is_pressed(:char('b')) { play.open_bay_choice() }
     if ui.is_pressed(:char('u')) { play.season.undo() }
+    if ui.is_pressed(:char('r')) { play.bring_back_best() }
     if ui.is_pressed(:char('s')) { play.review() }
 
     // Enter leads here from the other screens, so one press too many mustn't spend a rehearsal.
@@ -113,7 +114,25 @@ fn draw(edit frame: Frame, play: Play) {
 
   draw_bay(edit frame, play, order)
   frame.put(1, frame.rows - 2, lineup[play.cursor].about, Style { italic: true })
-  frame.put(1, frame.rows - 1, carnival.advice, faint)
+
+  // Ten groups leave no row to spare, so what r did takes the place of the advice.
+  (last_line, style) = match play.notice {
+    some(:best_is_back) => ("Back to {best_outing(play.season)}.", good)
+    some(:best_is_too_far) => (too_far(play.season), warning)
+    some(:nobody_behind_drummers) | none => (carnival.advice, faint)
+  }
+
+  frame.put(1, frame.rows - 1, last_line, style)
+}
+
+fn best_outing(current: Season) -> Text {
+  index = current.best_index()
+  name = if index < season.rehearsals { "rehearsal {index + 1}" } else { "carnival night" }
+  "{name}, which scored {current.recent_outings()[index].card.score()}"
+}
+
+fn too_far(current: Season) -> Text {
+  "Can't go back to {best_outing(current)}: it takes more than {season.changes_allowed} changes."
 }
 
 fn draw_changes_left(edit frame: Frame, current: Season) {
@@ -127,7 +146,7 @@ fn draw_changes_left(edit frame: Frame, current: Season) {
 // A bracket from the drummers to the last group that they let by, and the same in words.
 fn draw_bay(edit frame: Frame, play: Play, order: Order) {
   row = frame.rows - 3
-  if play.is_bay_refused {
+  if play.notice == :nobody_behind_drummers {
     return frame.put(1, row, "Nobody is behind the drummers, so they can't let anyone by.", warning)
   }
 
