@@ -302,6 +302,8 @@ test "the whole of the help fits, and the parade waits for it" {
   before = player.wait(5)
   screen = player.press("?")
   expect screen.contains("95 of 100 points wins carnival night.")
+  expect screen.contains("In the lineup, r takes back your changes, and then spends as few as")
+  expect screen.contains("it can to bring back the best rehearsal's order, if 3 are enough.")
   expect screen.contains("Going back costs 6 points for each chapter.")
   expect screen.contains("Being late costs 5 points, plus 1 for each 10 seconds or part of them.")
   expect screen.contains("The same order always gives the same parade.")
@@ -327,6 +329,17 @@ test "every screen has room for all of its keys" {
   for keys in ["", enter, "g", " ", enter, enter, "?"] {
     expect player.press(keys).trim().ends_with("q quit")
   }
+}
+
+test "once there's been a parade the lineup shows r too, and its keys close up if they must" {
+  var player = Player.new()
+  expect player.press(enter).lines()[23].trim()
+    == "Space pick up  b bay  u undo  g rehearse  ? help  m menu  q quit"
+  expect player.press("g{enter}{enter}").lines()[23].trim()
+    == "Space pick up b bay u undo r best g rehearse s marks ? help m menu q quit"
+  player.session.resize((83, 24))
+  expect player.screen().lines()[23].trim()
+    == "Space pick up  b bay  u undo  r best  g rehearse  s marks  ? help  m menu  q quit"
 }
 
 test "the lineup shows what each group lost last time, wherever it's moved to" {

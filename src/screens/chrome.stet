@@ -1,6 +1,6 @@
 // The styles, bars and keys that every screen shares.
 import extra/term_ui as ui
-import extra/tui { Frame, Run, Style }
+import extra/tui { Frame, Style }
 import /src/judging { Mark, clock }
 
 pub const plain = Style {}
@@ -20,15 +20,18 @@ pub fn title_bar(title: Str, corner: Str) {
   })
 }
 
-// Each pair is a key and what it does.
+// Each pair is a key and what it does. They're two spaces apart if there's room, and otherwise one.
 pub fn key_bar(keys: [(Str, Str)]) {
-  var runs = List<Run>()
-  for (key, action) in keys {
-    runs.push(Run { text: " {key}", style: Style { color: :cyan, bold: true } })
-    runs.push(Run { text: " {action} ", style: faint })
-  }
-
-  ui.styled_text(runs, wraps: false)
+  roomy_width = keys.sum(((key, action)) => " {key} {action} ".char_count())
+  ui.canvas(height: :fixed(1), (edit frame) => {
+    spacing = if roomy_width <= frame.columns { " " } else { "" }
+    var column = 0
+    for (key, action) in keys {
+      frame.put(column, 0, " {key}", Style { color: :cyan, bold: true })
+      frame.put(column + 1 + key.char_count(), 0, " {action}{spacing}", faint)
+      column += " {key} {action}{spacing}".char_count()
+    }
+  })
 }
 
 pub fn put_right(edit frame: Frame, row: Int, text: Str, style: Style) {

@@ -34,13 +34,14 @@ fn scoring_sections() -> List<(Text, Text)> {
   the_season = """
     Arrange the groups freely, and rehearse. You have {rehearsals} rehearsals, with
     {changes} changes after each. Then {to_win} of {judging.perfect_score} points wins carnival night.
+    In the lineup, r takes back your changes, and then spends as few as
+    it can to bring back the best rehearsal's order, if {changes} are enough.
     """
   gaps = """
-    Performers stop for each judge, and the groups ahead walk on.
-    Dancers ahead spread out to share the gap. Floats and drummers
-    don't. Behind the stop, heavy groups are slow to catch up.
-    Each judge takes 1 point for each meter over what they allow, up to
-    {judging.most_points_for_a_gap} for one gap.
+    Performers stop for each judge, and the groups ahead walk on. Dancers
+    ahead spread out to share the gap. Floats and drummers don't. Behind
+    the stop, heavy groups are slow to catch up. Each judge takes 1 point
+    for each meter over what they allow, up to {judging.most_points_for_a_gap} for one gap.
     """
   energy = """
     Dancers over {parade.earshot / meter} m from the drummers tire and slow down. The farther

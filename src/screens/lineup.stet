@@ -32,6 +32,7 @@ pub fn show(edit play: Play) {
   } else {
     is_rehearsal = play.season.outings.size < season.rehearsals
     var keys: List<(Str, Str)> = [("Space", "pick up"), ("b", "bay"), ("u", "undo")]
+    if play.season.has_paraded() { keys.push(("r", "best")) }
     keys.push(("g", if is_rehearsal { "rehearse" } else { "parade!" }))
     if play.season.has_paraded() { keys.push(("s", "marks")) }
     chrome.key_bar(keys + [("?", "help"), ("m", "menu"), ("q", "quit")])
