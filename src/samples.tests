@@ -1,4 +1,4 @@
-// Small groups and avenues for tests.
+// Small groups and avenues for tests, and a plain search of the changes that a player could make.
 import ./parade { Parade }
 import ./school { Avenue, Chapter, Group, Judge, Kind, Pause, Weight }
 
@@ -62,4 +62,40 @@ pub fn Plan.march(self) -> Parade {
   lineup = lineup_of(@before.first_items(4) + [drums] + @after.first_items(5))
   on = Avenue { ..avenue_of_two_judges(), bay_start: @bay_start }
   parade.march(lineup, on, @let_by % (school.groups_behind_drummers(lineup) + 1))
+}
+
+// An order as plain numbers: each group's place in the lineup that paraded, and the bay's number.
+pub type PlainOrder = (List<Int>, Int)
+
+// Every order that up to `most` changes by hand can make, with the fewest that do. It tries them
+// all, with none of the season's code.
+pub fn fewest_by_hand(
+  groups: Size,
+  drummers: Int,
+  let_by: Int,
+  most: Int = 3,
+) -> Map<PlainOrder, Int> {
+  start: PlainOrder = (List.filled_by(groups, place => Int(place)), let_by)
+  var fewest = Map.of_pairs([(start, 0)])
+  for changes in 1..=most {
+    for (places, number) in fewest.keys() {
+      for other in 0..=plain_behind(places, drummers) {
+        _ = fewest.get_or_insert((places, other), changes)
+      }
+
+      for from in 0..groups {
+        for to in 0..groups {
+          var next = copy places
+          next.insert(to, next.remove(from))
+          _ = fewest.get_or_insert((next, min(number, plain_behind(next, drummers))), changes)
+        }
+      }
+    }
+  }
+
+  fewest
+}
+
+pub fn plain_behind(places: [Int], drummers: Int) -> Int {
+  places.size - 1 - (places.find(drummers) else panic("no drummers"))
 }

@@ -1,6 +1,6 @@
 import random
 import ./carnivals
-import ./samples { avenue, wing }
+import ./samples { PlainOrder, avenue, fewest_by_hand, plain_behind, wing }
 
 fn season_of(names: [Str]) -> Season {
   groups = names.map(name => wing(name))
@@ -226,37 +226,6 @@ test "while changes are free, any order and number can be reached" (index: u8, s
     season.reach_freely(goal)
     expect season.order == goal
   }
-}
-
-// An order as plain numbers: each group's place in the lineup that paraded, and the bay's number.
-type PlainOrder = (List<Int>, Int)
-
-// Every order that up to three changes by hand can make, with the fewest that do. It tries them
-// all, with none of the season's code.
-fn fewest_by_hand(groups: Size, drummers: Int, let_by: Int) -> Map<PlainOrder, Int> {
-  start: PlainOrder = (List.filled_by(groups, place => Int(place)), let_by)
-  var fewest = Map.of_pairs([(start, 0)])
-  for changes in 1..=3 {
-    for (places, number) in fewest.keys() {
-      for other in 0..=plain_behind(places, drummers) {
-        _ = fewest.get_or_insert((places, other), changes)
-      }
-
-      for from in 0..groups {
-        for to in 0..groups {
-          var next = copy places
-          next.insert(to, next.remove(from))
-          _ = fewest.get_or_insert((next, min(number, plain_behind(next, drummers))), changes)
-        }
-      }
-    }
-  }
-
-  fewest
-}
-
-fn plain_behind(places: [Int], drummers: Int) -> Int {
-  places.size - 1 - (places.find(drummers) else panic("no drummers"))
 }
 
 // A season whose one rehearsal had the drummers at this place.

@@ -4,6 +4,7 @@ import ./carnivals
 import ./judging { Mark, clock, score_parade }
 import ./parade { Parade, march }
 import ./play { Play }
+import ./samples { fewest_by_hand }
 import ./school { Carnival, Group }
 
 const up = "\x1b[A"
@@ -448,6 +449,7 @@ type Action =
   | change_mind(from: Place, to: Place)
   | let_by(steps: Place, accepts: Bool)
   | undo
+  | bring_back_best
   | go_out
   | look_at_marks
   | almost_quit
@@ -534,6 +536,7 @@ fn Model.expect_lineup(self, screen: Str) {
   expect lines[0].trim().ends_with("Next: {next}")
   expect screen.contains("Lost last time") == not @on_record.is_empty()
   expect screen.contains("s marks") == not @on_record.is_empty()
+  expect screen.contains("r best") == not @on_record.is_empty()
 }
 
 fn Model.expect_menu(self, screen: Str) {
@@ -593,6 +596,7 @@ fn act(edit player: Player, edit model: Model, action: Action) {
         (model.lineup, model.let_by) = (lineup, let_by)
       }
     }
+    :bring_back_best => bring_back_best(edit player, edit model)
     :go_out => {
       model.went_out.push((model.lineup, model.let_by))
       model.on_record = model.went_out
@@ -618,6 +622,47 @@ fn act(edit player: Player, edit model: Model, action: Action) {
       }
     }
   }
+}
+
+fn is_within(changes: Int, start: (List<Group>, Size), goal: (List<Group>, Size)) -> Bool {
+  drummers = start.0.find_where(group => group.name == "Drummers") else panic("no drummers")
+  places = goal.0.map(group => start.0.find(group) else panic("no {group.name}"))
+  changes >= 0 and fewest_by_hand(places.size, drummers, start.1, changes).has((places, goal.1))
+}
+
+// Any shortest way will do, so the model learns the game's way by undoing it, and checks each step.
+fn bring_back_best(edit player: Player, edit model: Model) {
+  screen = player.press("r")
+  last = model.on_record.last() else {
+    expect not screen.contains("which scored")
+    return
+  }
+
+  scores = model.on_record.map(order => model.score_of(order))
+  best = scores.find_last_where(score => score == scores.max()) else panic("no best")
+  goal = model.on_record[best]
+  name = if best == 3 { "carnival night" } else { "rehearsal {best + 1}" }
+  is_free = model.went_out.is_empty()
+  if screen.contains("Can't go back to {name}, which scored {scores[best]}:") {
+    expect not is_free and not is_within(3, last, goal)
+    return
+  }
+
+  expect screen.contains("Back to {name}, which scored {scores[best]}.")
+  (model.lineup, model.let_by) = goal
+  model.before_changes.clear()
+  var undone = copy player.app.plays[player.app.selected].season, after = copy goal
+  loop {
+    undone.undo()
+    before = (undone.order.lineup, undone.order.let_by)
+    if before == after { break }
+    expect is_within(1, before, after)
+    model.before_changes.insert(0, before)
+    after = before
+  }
+
+  expect after == last
+  expect is_free or not is_within(model.before_changes.size - 1, last, goal)
 }
 
 // Returns the score of each carnival night.
@@ -652,6 +697,15 @@ test "the screens agree with the model through a lost year, a won year and a wor
   look_back: List<Action> = [:look_at_marks, :move(0, 3), :almost_quit, :look_at_marks, :undo]
   nights = check_against_model(0, lost + look_back + won + look_back + worse + look_back)
   expect nights.size == 3 and nights[0] == 54 and nights[1] == 100 and nights[2] < 95
+}
+
+test "the screens agree with the model as r is used near the best order, and far from it" {
+  back: List<Action> = [:bring_back_best, :look_at_marks, :undo, :bring_back_best]
+  perfect: List<Action> = [:bring_back_best, :move(0, 5), :move(2, 3), :go_out]
+  near: List<Action> = [:move(5, 0), :move(5, 1), :let_by(1, true), :go_out] + back
+  far: List<Action> = [:undo, :undo, :undo, :move(5, 2), :move(5, 3), :go_out, :move(0, 1)] + back
+  nights = check_against_model(0, perfect + near + far + [:go_out] + back + List.filled(4, :go_out))
+  expect nights.size == 2 and nights[0] < 95 and nights[1] == 100
 }
 
 test "a perfect scorecard has no mark to choose or to show" {
