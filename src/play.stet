@@ -66,6 +66,9 @@ pub fn Play.accept_bay_choice(edit self) {
 }
 
 pub fn Play.bring_back_best(edit self) {
+  claim @season.outings == old @season.outings and @season.last_year == old @season.last_year
+  claim @best_score == old @best_score and @cursor == old @cursor
+
   if not @season.has_paraded() { return }
   @notice = if @season.bring_back_best() { :best_is_back } else { :best_is_too_far }
 }

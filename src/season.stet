@@ -73,6 +73,10 @@ pub type Season {
     is_permutation(outing.parade.lineup, @carnival.groups)
       and outing.parade.avenue == @carnival.avenue
   }
+  claim every outing in @last_year {
+    is_permutation(outing.parade.lineup, @carnival.groups)
+      and outing.parade.avenue == @carnival.avenue
+  }
 
   // Last year is kept whole, and only until this year's first rehearsal.
   claim @last_year.is_empty() or (@last_year.size == 4 and @outings.is_empty())

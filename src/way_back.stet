@@ -4,13 +4,23 @@ part of season
 
 fn Outing.order(self) -> Order { Order { lineup: @parade.lineup, let_by: @parade.let_by } }
 
+spec fn is_best(outings: [Frozen<Outing>], best: Int) -> Bool {
+  0 <= best < outings.size and every index, other in outings {
+    other.card.score() < outings[best].card.score()
+      or (other.card.score() == outings[best].card.score() and index <= best)
+  }
+}
+
 // Which of the recent outings has the highest score. Of equal scores, it's the latest.
 pub fn Season.best_index(self) -> Size {
   require @has_paraded()
+  claim is_best(@recent_outings(), result)
 
   outings = @recent_outings()
   var best: Size = 0
   for index, outing in outings {
+    invariant if index == 0 { best == 0 } else { is_best(outings[..index], best) }
+
     if outing.card.score() >= outings[best].card.score() { best = index }
   }
 
@@ -21,10 +31,22 @@ pub fn Season.best_index(self) -> Size {
 // Returns false, and changes nothing, if that would take more changes than a rehearsal allows.
 pub fn Season.bring_back_best(edit self) -> Bool {
   require @has_paraded() and not @is_over()
+  claim @outings == old @outings and @last_year == old @last_year
+  claim if result { @recent_outings()[@best_index()].is_of(@order) } else { self == old self }
+
+  // It always works while changes are free, and when undoing is all that it takes.
+  claim if @outings.is_empty() { result }
+  claim if @best_index() == @outings.size - 1 { result and @earlier_orders.is_empty() }
 
   goal = @recent_outings()[@best_index()].order()
   var draft = copy self
-  while not draft.earlier_orders.is_empty() { draft.undo() }
+  while not draft.earlier_orders.is_empty() {
+    invariant draft.outings == @outings and draft.last_year == @last_year
+    invariant draft.carnival == @carnival
+
+    draft.undo()
+  }
+
   if draft.changes_left() is none {
     draft.reach_freely(goal)
   } else if not draft.reach_in_fewest(goal) {
@@ -35,9 +57,28 @@ pub fn Season.bring_back_best(edit self) -> Bool {
   true
 }
 
+// An order that's brought back parades just as it did before, and so scores the same.
+pub fn best_parades_the_same_again(take current: Season) -> Bool {
+  require current.has_paraded() and not current.is_over()
+  claim result
+
+  best = current.recent_outings()[current.best_index()]
+  if not current.bring_back_best() { return true }
+  current.go_out()
+  again = current.outings[current.outings.size - 1]
+  again.parade == best.parade and again.card == best.card
+}
+
 // Fills the places from the front, for when changes are free.
 fn Season.reach_freely(edit self, goal: Order) {
+  proved require @outings.is_empty() and goal.lineup.size == @order.lineup.size
+  claim @order == goal and @outings == old @outings and @last_year == old @last_year
+
   for place, group in goal.lineup {
+    invariant @outings == old @outings and @last_year == old @last_year
+    invariant @order.lineup.size == goal.lineup.size
+    invariant @order.lineup[..place] == goal.lineup[..place]
+
     behind = @order.lineup[place..].find(group) else panic("every order has the same groups")
     @move(place + behind, place)
   }
@@ -47,7 +88,13 @@ fn Season.reach_freely(edit self, goal: Order) {
 
 // Returns false, and changes nothing, if it would take more changes than a rehearsal allows.
 fn Season.reach_in_fewest(edit self, goal: Order) -> Bool {
+  claim @outings == old @outings and @last_year == old @last_year
+  claim if result { @order == goal } else { self == old self }
+  claim if old @order == goal { result and self == old self }
+
   for changes in 0..=changes_allowed {
+    invariant self == old self and (changes == 0 or @order != goal)
+
     if @reach_within(goal, changes) { return true }
   }
 
@@ -57,6 +104,10 @@ fn Season.reach_in_fewest(edit self, goal: Order) -> Bool {
 // A move may lower the number, which can save a change or cost one. So equally short ways to the
 // same lineup aren't equally good, and this tries them all. Setting the number last is never worse.
 fn Season.reach_within(edit self, goal: Order, changes: Size) -> Bool {
+  claim @outings == old @outings and @last_year == old @last_year
+  claim if result { @order == goal } else { self == old self }
+  claim if old @order == goal { result and self == old self }
+
   if @order == goal { return true }
   if changes == 0 or moves_apart(@order.lineup, goal.lineup) > changes { return false }
   if @order.lineup == goal.lineup {
@@ -66,7 +117,11 @@ fn Season.reach_within(edit self, goal: Order, changes: Size) -> Bool {
 
   groups = @order.lineup.size
   for from in 0..groups {
+    invariant self == old self
+
     for to in 0..groups {
+      invariant self == old self
+
       if from == to { continue }
       @move(from, to)
       if @reach_within(goal, changes - 1) { return true }
