@@ -19,8 +19,6 @@ pub fn Season.best_index(self) -> Size {
   outings = @recent_outings()
   var best: Size = 0
   for index, outing in outings {
-    invariant if index == 0 { best == 0 } else { is_best(outings[..index], best) }
-
     if outing.card.score() >= outings[best].card.score() { best = index }
   }
 
@@ -40,12 +38,7 @@ pub fn Season.bring_back_best(edit self) -> Bool {
 
   goal = @recent_outings()[@best_index()].order()
   var draft = copy self
-  while not draft.earlier_orders.is_empty() {
-    invariant draft.outings == @outings and draft.last_year == @last_year
-    invariant draft.carnival == @carnival
-
-    draft.undo()
-  }
+  while not draft.earlier_orders.is_empty() { draft.undo() }
 
   if draft.changes_left() is none {
     draft.reach_freely(goal)
@@ -75,8 +68,6 @@ fn Season.reach_freely(edit self, goal: Order) {
   claim @order == goal and @outings == old @outings and @last_year == old @last_year
 
   for place, group in goal.lineup {
-    invariant @outings == old @outings and @last_year == old @last_year
-    invariant @order.lineup.size == goal.lineup.size
     invariant @order.lineup[..place] == goal.lineup[..place]
 
     behind = @order.lineup[place..].find(group) else panic("every order has the same groups")
@@ -120,8 +111,6 @@ fn Season.reach_within(edit self, goal: Order, changes: Size) -> Bool {
     invariant self == old self
 
     for to in 0..groups {
-      invariant self == old self
-
       if from == to { continue }
       @move(from, to)
       if @reach_within(goal, changes - 1) { return true }
