@@ -74,6 +74,7 @@ fn Season.reach_freely(edit self, goal: Order) {
     @move(place + behind, place)
   }
 
+  // allow(slow-guard): it looks through one lineup, for one key.
   @set_let_by(goal.let_by)
 }
 

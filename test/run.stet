@@ -43,6 +43,10 @@ fn main() {
   // In the same carnival, the drummers pull into the bay and let the last two groups by.
   terminal.add("\rbjj g".bytes)
   wait_for(terminal, edit screen, "♫♫♫♫♫")  // on the map
+
+  // Three moves on, r takes them back and goes to the better of the two rehearsals.
+  terminal.add("\r\r jj  jj  jj r".bytes)
+  wait_for(terminal, edit screen, "Back to rehearsal ")
   terminal.add("q".bytes)
   wait_for(terminal, edit screen, "Quit? Nothing is saved.")
   terminal.add("y".bytes)
