@@ -32,14 +32,18 @@ It needs a UTF-8 terminal of at least 80 columns by 24 rows. It reads and writes
 | Where | Keys |
 |-|-|
 | In a carnival | `?` explains the rules, on two pages that `← →` turn, `m` opens the menu and `q` quits. `h j k l` work as arrows |
-| Lineup | `↑ ↓` choose, Space picks a group up or puts it down, `b` opens the choice for the bay, `u` undoes, `g` starts the parade, `s` shows the last marks |
+| Lineup | `↑ ↓` choose, Space picks a group up or puts it down, `b` opens the choice for the bay, `u` undoes, `r` brings back the best order, `g` starts the parade, `s` shows the last marks |
 | Bay | `↑ ↓` choose how many groups the drummers let by, Space or Enter accepts, Esc cancels |
 | Parade | Space pauses, `← →` wind, `f` goes faster, `↑ ↓` follow a group, Enter skips to the scorecard |
 | Scorecard | `↑ ↓` choose a mark, Space shows the moment that it was given, `r` replays, Enter goes on |
 
+In the lineup, `r` brings back the order and number of this year's best rehearsal, or of equal scores,
+the latest. It takes back your changes, and then makes as few as it can. Those count as yours, and `u`
+takes them back one at a time. If three aren't enough, `r` says so and changes nothing.
+
 Enter on carnival night's scorecard starts a new year from the same lineup and number. Until its
-first rehearsal, `s` goes back to that scorecard. Nothing is saved, so once you've started a parade,
-`q` asks first, and `y` quits.
+first rehearsal, `s` goes back to that scorecard, and `r` chooses among last year's four parades.
+Nothing is saved, so once you've started a parade, `q` asks first, and `y` quits.
 
 ## What's proved
 These hold for any lineup, any number for the bay and any avenue.
@@ -88,6 +92,16 @@ The season:
   going back to the lineup leave the lineup, the number, the changes left, the rehearsals and the
   best score as they were. That the keys do no more than this is only tested.
 
+Bringing back the best order:
+- The best is the one with the highest score, and the latest of equals, among this year's rehearsals,
+  or before the first of them, last year's four parades.
+- It either brings back exactly that lineup and number, which then give the same parade and scorecard
+  again, or leaves the season as it was. Its changes are counted like any others, three at most after
+  a rehearsal.
+- It's never refused while changes are free. Nor is it if the latest rehearsal is the best, and then it
+  spends no change. That it's otherwise refused only when three changes aren't enough is only tested.
+- It leaves the earlier parades and scorecards, the rehearsals left and the best score as they were.
+
 ### Where the proofs stop
 They're about the parade, the scorecard and the season as the program keeps them, and not about how
 those are drawn. They don't say how soon a parade ends. Nor do they rule out a panic, such as an
@@ -110,6 +124,8 @@ overflow on an absurdly long avenue, which would count as an end.
   orders of the first carnival without the bay, and shuffles of each with and without it.
 - Paces and stops, and how fast energy is lost or regained. Who leads, follows and holds back around
   the bay is compared with a plain model of a parade, with 0 too.
+- That `r` makes the fewest changes, and finds a way whenever three are enough. It's compared with a
+  search of all that could be done by hand: between any two orders of six groups, and for samples of ten.
 - The keys, and everything on the screen. The order, the number, the changes left, the scorecard,
   our score in the standings and the best score are compared with a plain model of a season.
 - That `q` asks on every kind of screen once there's been a parade, that a parade stands still for
@@ -121,6 +137,6 @@ overflow on an absurdly long avenue, which would count as an end.
 
 ## The code
 In src/, parade.stet marches a lineup, bay.stet takes its drummers through the bay, judging.stet
-scores it, and season.stet counts rehearsals and changes. carnivals.stet has the five puzzles, and
-screens/ draws the game. rulebook.stet has the rules that the scoring is proved against, and proofs/
-has the bay's rules and the argument that every parade ends.
+scores it, and season.stet counts rehearsals and changes. way_back.stet brings back the best order.
+carnivals.stet has the five puzzles, and screens/ draws the game. rulebook.stet has the rules that the
+scoring is proved against, and proofs/ has the bay's rules and the argument that every parade ends.
