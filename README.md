@@ -63,16 +63,16 @@ The parade:
 The score:
 - Every mark for a gap names a judge who had that gap in sight, and two groups that were on the avenue
   then with nobody on it between them. It gives the widest that the judge saw it, and costs a point
-  for each meter too many, up to ten. Every gap that's too wide for a judge who sees it gets such a
-  mark.
+  for each whole meter too many, up to ten. Every gap that's a meter or more too wide for a judge who
+  sees it gets such a mark.
 - A judge marks a group as tired, for two points, if and only if it has under half of its energy as
   it comes level with them.
 - The story is marked if and only if its chapters are out of sequence. Each step back costs six
   points for each chapter.
 - The time is marked if and only if the parade is late, at five points, plus one for each ten
   seconds or part of them.
-- Nothing is marked twice: not one group's gap to the same group ahead, or a tired group, by one
-  judge, nor a step back in the story, nor the time.
+- Nothing is marked twice. Each judge marks the gap between the same two groups once at most, and
+  likewise a tired group. A step back in the story gets one mark, and so does being late.
 - The score is 100 less the points of the marks. Every mark costs something, so only a parade with
   no marks scores 100.
 - A parade that's late, or that tells its story out of sequence, scores under the 95 that wins, and
@@ -88,24 +88,26 @@ The season:
 - The same order and number always give the same parade and marks, whatever came before them.
 - A new year keeps the last one's four parades and scorecards as they were, through any changes and
   undos, until its first rehearsal. It starts from the same lineup and number.
-- Opening that carnival night's scorecard again, choosing a mark, starting its replay or a moment and
-  going back to the lineup leave the lineup, the number, the changes left, the rehearsals and the
-  best score as they were. That the keys do no more than this is only tested.
+- In a new year, looking back at carnival night's scorecard, replay or moments leaves the lineup, the
+  number, the changes left, the rehearsals and the best score as they were.
 
-Bringing back the best order:
-- The best is the one with the highest score, and the latest of equals, among this year's rehearsals,
-  or before the first of them, last year's four parades.
+Bringing back the best order with `r`:
+- It chooses the parade with the highest score, and the latest of equals. That's among this year's
+  rehearsals, or before the first of them, last year's four parades.
 - It either brings back exactly that lineup and number, which then give the same parade and scorecard
-  again, or leaves the season as it was. Its changes are counted like any others, three at most after
-  a rehearsal.
-- It's never refused while changes are free. Nor is it if the latest rehearsal is the best, and then it
-  spends no change. That it's otherwise refused only when three changes aren't enough is only tested.
+  again, or refuses and changes nothing. Its changes count like any others, three at most after a
+  rehearsal.
+- It never refuses while changes are free. If the latest rehearsal is the best, it never refuses, and
+  spends no change.
+- Otherwise it searches for a way back, and refuses if it finds none. It's only tested that it finds
+  the shortest way, and finds one whenever three changes are enough.
 - It leaves the earlier parades and scorecards, the rehearsals left and the best score as they were.
 
 ### Where the proofs stop
-They're about the parade, the scorecard and the season as the program keeps them, and not about how
-those are drawn. They don't say how soon a parade ends. Nor do they rule out a panic, such as an
-overflow on an absurdly long avenue, which would count as an end.
+They're about the parade, the scorecard and the season as the program keeps them. Which key does what,
+and what the screen shows, are only tested. The proofs don't say how soon a parade ends. Nor do they
+rule out a panic, which is the program stopping at an error, such as an overflow on an absurdly long
+avenue. A parade that panicked would count as having ended.
 
 ## What's checked as it runs
 - Sums and indexes are in range, wherever the compiler couldn't prove it.
