@@ -1,5 +1,37 @@
 # Reviews
 
+## 2027-01-09, a second review, of 3332dd8
+No bug found. This one looked where the review below didn't.
+
+### What I tried
+- Every order and number of all five carnivals, which is 23,771,160 parades, marched and scored by the
+  game's code. None panicked, and the longest took 20:49. Every carnival can score 100, and the fifth
+  can't be won without the bay. The ways to win number 8, 30, 7, 144 and 25, in the menu's order.
+- The same parades in a model of my own, with paces, stops, energy, the bay and the judges. For each
+  carnival the two agreed on the wins, the totals of scores and times, and a checksum of each mark's
+  second, points and group. The spec gives no paces, so the model took them from the code: it would
+  catch a slip in applying them, but not a badly chosen one.
+- Each carnival's extremes, typed into the built program at 80 by 24 and taken to carnival night: the
+  lowest score (down to -83), the longest parade, the most marks (up to 32), the widest gap (up to
+  67 m), the most that one group loses for gaps, and a perfect order. The marks added up, "Lost last
+  time" matched them, and each of the 430 moments showed its groups and any judge that it names.
+- A parade on the real clock: with a key held down, behind the help, the menu, the question and a
+  window that's too small, wound past both ends, and with the terminal not reading for 20 seconds.
+  Leaving carnival night halfway, playing another carnival and coming back.
+- 300 years in one sitting, and then 1,000 free moves and `r`. It stayed quick, and under 16 MB.
+- Function and keypad keys, a terminal's own replies, other alphabets, broken UTF-8 and Ctrl-S.
+  NO_COLOR, TERM=dumb and the C locale. Closing the terminal during a parade, and at the question.
+
+### For the owner to decide
+The two questions in the review below are still open. This one follows the ticket's case 7 and NOTES.md.
+
+1. **One rehearsal in a new year forgets the order that won.** Take order A with 1 through a year,
+   which it wins with 99. In the new year, move the Drummers to fifth place and rehearse, for 88. `r`
+   now says "Back to rehearsal 1, which scored 88." The menu still says "best 99 ★", but no key or
+   screen gives that order again. So a champion who tries for 100 still needs paper, and winning
+   orders are rare: the third carnival has 7 in 1,814,400. Should the game keep the order behind the
+   menu's best score?
+
 ## 2027-01-09, of b9b37df
 No bug found.
 
