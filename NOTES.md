@@ -1,12 +1,5 @@
 # Notes
 
-## Open questions
-- What should `r` do when the best order is more than three changes from the last parade's? That can
-  happen after the second or third rehearsal. Bringing it back would break rule 6, so for now `r`
-  changes nothing, keeps any changes that I've made, and says "Can't go back to rehearsal 1, which
-  scored 99: it takes more than 3 changes." It doesn't settle for the next best rehearsal, or go part
-  of the way.
-
 ## Rules that must always hold
 1. No two groups on the avenue come within a meter or pass through one another, and nobody walks
    backward.

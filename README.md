@@ -39,11 +39,18 @@ It needs a UTF-8 terminal of at least 80 columns by 24 rows. It reads and writes
 
 In the lineup, `r` brings back the order and number of this year's best rehearsal, or of equal scores,
 the latest. It takes back your changes, and then makes as few as it can. Those count as yours, and `u`
-takes them back one at a time. If three aren't enough, `r` says so and changes nothing.
+takes them back one at a time.
 
 Enter on carnival night's scorecard starts a new year from the same lineup and number. Until its
 first rehearsal, `s` goes back to that scorecard, and `r` chooses among last year's four parades.
 Nothing is saved, so once you've started a parade, `q` asks first, and `y` quits.
+
+`r` has three limits:
+- If the best order is more than three changes from the last parade's, `r` says so, changes nothing
+  and keeps your changes.
+- Otherwise `r` discards the changes that haven't paraded, even in a new year, and `u` doesn't bring
+  them back.
+- A new year's first rehearsal forgets last year's orders. The menu keeps only the best score.
 
 ## What's proved
 These hold for any lineup, any number for the bay and any avenue.
