@@ -1,5 +1,5 @@
 import ./school { Judge }
-import ./samples {
+import ./testing/samples {
   Plan, Sketches, avenue, avenue_of_two_judges, drummers, float, lineup_of, performers, wing,
 }
 

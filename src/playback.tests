@@ -1,4 +1,4 @@
-import ./samples { avenue, drummers, wing }
+import ./testing/samples { avenue, drummers, wing }
 
 test "the focus goes through every group, and then to none" {
   var playback = Playback {}

@@ -1,6 +1,6 @@
 import random
 import ./carnivals
-import ./samples { PlainOrder, avenue, fewest_by_hand, plain_behind, wing }
+import ./testing/samples { PlainOrder, avenue, fewest_by_hand, plain_behind, wing }
 
 fn season_of(names: [Str]) -> Season {
   groups = names.map(name => wing(name))

@@ -1,43 +1,13 @@
-// A Session runs the view with no terminal.
 import random
 import ./carnivals
 import ./judging { Mark, clock, score_parade }
 import ./parade { Parade, march }
 import ./play { Play }
-import ./samples { fewest_by_hand }
+import ./testing/samples { fewest_by_hand }
 import ./school { Carnival, Group }
-
-const up = "\x1b[A"
-const down = "\x1b[B"
-const right = "\x1b[C"
-const left = "\x1b[D"
-const enter = "\r"
-const escape = "\x1b"
-const question = "Quit? Nothing is saved."
-
-type Player { app: App, session: ui.Session }
-
-fn Player.new(size: (Int, Int) = (80, 24)) -> Player {
-  Player { app: App.new(), session: ui.Session.new(size) }
-}
-
-fn Player.screen(edit self) -> Text {
-  edit state = @app
-  @session.render((edit provider) => with ui.View = edit provider { show(edit state) }).text()
-}
-
-// Types the keys, and returns what's on the screen afterward.
-fn Player.press(edit self, keys: Str) -> Text {
-  @session.send_keys(keys)
-  @screen()
-}
-
-fn Player.order(self) -> List<Text> {
-  @app.plays[@app.selected].season.order.lineup.map(group => group.name)
-}
-
-fn line_with(screen: Str, text: Str) -> Text {
-  screen.lines().first_where(line => line.contains(text)) else panic("no {text} in {screen}")
+import ./testing/player {
+  Player, down, enter, escape, left, line_with, player_after, player_on_carnival_night, player_with,
+  quit_question, right, squeezed, up,
 }
 
 test "the menu lists the carnivals, and Enter opens the chosen one" {
@@ -52,13 +22,9 @@ test "the menu lists the carnivals, and Enter opens the chosen one" {
 test "the lineup shows each group's chapter, costume and distance from the drums" {
   var player = Player.new()
   screen = player.press(enter)
-  expect line_with(screen, "Coral Queens")
-    .words()
-    .list()
-    .join(" ")
-    .ends_with("3 Sea heavy dancers 72 m")
+  expect squeezed(line_with(screen, "Coral Queens")).ends_with("3 Sea heavy dancers 72 m")
   expect line_with(screen, "Raindrops").contains("1 Spring !")
-  expect line_with(screen, "Whirlpool").words().list().join(" ").ends_with("stops 26 s near")
+  expect squeezed(line_with(screen, "Whirlpool")).ends_with("stops 26 s near")
 }
 
 test "a group is picked up, carried and put down, and u takes that back" {
@@ -99,9 +65,6 @@ test "the group at the cursor is pictured, even in a column that's wider than th
     _ = player.press(down)
   }
 }
-
-// Holds the next rehearsal or carnival night, skips to its end, and returns its scorecard.
-fn Player.go_out(edit self) -> Text { @press("g" + enter) }
 
 // From the first carnival's starting order, these keys make its perfect one.
 const solve_river = " jjjjj kkk j "
@@ -164,16 +127,6 @@ test "a scorecard that's longer than the screen scrolls, and cuts off no reason"
   }
 }
 
-// Lets this many of the animation's frames go by.
-fn Player.wait(edit self, frames: Int) -> Text {
-  for _ in 0..frames {
-    @session.advance(watching.frame_time)
-    _ = @screen()
-  }
-
-  @screen()
-}
-
 test "the parade plays by itself, can be paused, wound and sped up, and ends at its scorecard" {
   var player = Player.new()
   expect player.press(enter + "g").contains("0:00 of 11:00")
@@ -226,14 +179,14 @@ test "no keys crash the game, lose a group or get an extra parade" (choices: Lis
 test "each carnival's parade can be drawn from start to finish, on a small screen or a large one" {
   var player = Player.new(each((80, 24), (213, 57)))
   _ = player.press(down.repeat(each(0..carnivals.all.size)) + enter + "g" + " ")
-  duration = player.app.plays[player.app.selected].latest().parade.duration()
+  duration = player.play().latest().parade.duration()
   expect player.screen().contains("start")
   for _ in 0..=duration by 30 {
     expect player.press(right.repeat(3) + down).contains("Score")
   }
 
   // A camera that's following the leader can't see the finish line.
-  while player.app.plays[player.app.selected].playback.focus is not none { _ = player.press(down) }
+  while player.play().playback.focus is not none { _ = player.press(down) }
   expect player.screen().contains("finish")
 }
 
@@ -375,8 +328,7 @@ fn Player.words_at(self, size: (Int, Int)) -> List<Text> {
 // A canvas cuts text off without a sign, so this compares the smallest window with a roomy one.
 // Screens that list marks show more of them if they have more rows, so those are only widened.
 fn Player.expect_nothing_cut_off(self) {
-  lists_marks =
-    not @app.is_in_help and not @app.is_in_menu and @app.plays[@app.selected].screen is not :lineup
+  lists_marks = not @app.is_in_help and not @app.is_in_menu and @play().screen is not :lineup
   words = @words_at((80, 24))
   expect words.size > 10
   expect words == @words_at((160, if lists_marks { 24 } else { 48 }))
@@ -481,8 +433,6 @@ fn Model.behind_drummers(self) -> List<Group> {
   copy @lineup[at + 1..]
 }
 
-fn squeezed(line: Str) -> Text { line.words().list().join(" ") }
-
 // `chosen` is the mark that's selected, which decides the page that's shown.
 fn Model.expect_scorecard(self, screen: Str, chosen: Size = 0) {
   parade = @parade_of(@on_record[@on_record.size - 1])
@@ -549,13 +499,6 @@ fn Model.expect_menu(self, screen: Str) {
   expect squeezed(line_with(screen, "▸")) == "▸ {@carnival.theme} {@lineup.size} groups{best}"
 }
 
-// Tries to pick up the group at `from`, and takes the cursor to `to`.
-fn Player.carry(edit self, from: Place, to: Place) {
-  cursor = @app.plays[@app.selected].cursor
-  _ = @press(up.repeat(cursor) + down.repeat(from) + " ")
-  _ = @press(up.repeat(from) + down.repeat(to))
-}
-
 // Does the same thing in the game and in the model. Each action ends on the lineup screen.
 fn act(edit player: Player, edit model: Model, action: Action) {
   can_change = model.went_out.is_empty() or model.before_changes.size < 3
@@ -611,13 +554,13 @@ fn act(edit player: Player, edit model: Model, action: Action) {
       }
     }
     :almost_quit => if not model.on_record.is_empty() {
-      expect player.press("q").contains(question)
+      expect player.press("q").contains(quit_question)
       _ = player.press("u")  // This only closes the question.
     }
     :look_at_marks => {
       screen = player.press("s")
       if not model.on_record.is_empty() {
-        model.expect_scorecard(screen, player.app.plays[player.app.selected].selected_mark)
+        model.expect_scorecard(screen, player.play().selected_mark)
         _ = player.press(enter)
       }
     }
@@ -651,7 +594,7 @@ fn bring_back_best(edit player: Player, edit model: Model) {
   expect screen.contains("Back to {name}, which scored {scores[best]}.")
   (model.lineup, model.let_by) = goal
   model.before_changes.clear()
-  var undone = copy player.app.plays[player.app.selected].season, after = copy goal
+  var undone = copy player.play().season, after = copy goal
   loop {
     undone.undo()
     before = (undone.order.lineup, undone.order.let_by)
@@ -743,14 +686,6 @@ test "only f changes the speed, and each carnival has its own" {
   expect player.press("{enter} ").contains("f faster")
 }
 
-// Takes the second carnival, in the order that it opens with, as far as carnival night's scorecard.
-fn player_on_carnival_night() -> Player {
-  var player = Player.new()
-  _ = player.press(down + enter + "g{enter}{enter}".repeat(3))
-  _ = player.go_out()
-  player
-}
-
 test "carnival night is the last parade until the new year's first rehearsal" {
   var player = player_on_carnival_night()
   expect player.screen().contains("Enter try again")
@@ -800,7 +735,7 @@ test "carnival night looks just as it did, whatever has been moved since" {
 test "before the first parade, q quits at once" {
   var player = Player.new()
   _ = player.press(each("", "?", "{enter} j ", "{enter} j"))
-  expect not player.press("q").contains(question) and player.session.has_quit()
+  expect not player.press("q").contains(quit_question) and player.session.has_quit()
 }
 
 test "after a rehearsal q asks, any other key only closes the question, and y quits" {
@@ -808,11 +743,11 @@ test "after a rehearsal q asks, any other key only closes the question, and y qu
   carrying = player.press("{enter}g{enter}{enter} j")
   expect carrying.contains("↕") and carrying.contains("3 changes left")
   asking = player.press("q")
-  expect asking.contains(question) and asking.contains("y quits, any other key stays")
+  expect asking.contains(quit_question) and asking.contains("y quits, any other key stays")
   expect player.press("u") == carrying
 
   menu = player.press(" m")
-  expect player.press("q").contains(question)
+  expect player.press("q").contains(quit_question)
   expect player.press("q") == menu and not player.session.has_quit()
   _ = player.press("qy")
   expect player.session.has_quit()
@@ -844,7 +779,7 @@ test "q asks on every screen and in any window, and staying changes nothing" {
   keys = "qnYugsbrfm?hjkl \t".char_list().map(key => "{key}")
   for key in keys + [enter, escape, up, down, left, right, ctrl_z] {
     asking = player.press("q")
-    expect asking.contains(question) and asking.contains("y quits, any other key stays")
+    expect asking.contains(quit_question) and asking.contains("y quits, any other key stays")
     expect player.press(key) == screen and player.app == app
 
     // The same goes for keys that arrive together.
@@ -873,36 +808,11 @@ test "the question outlasts a change in the window's size" {
   _ = player.press("q")
   for size in [(20, 5), (80, 24)] {
     player.session.resize(size)
-    expect squeezed(player.wait(5)).contains(question)
+    expect squeezed(player.wait(5)).contains(quit_question)
   }
 
   expect player.press("n") == before
 }
-
-// Opens a carnival, and moves its groups into this order, which is their names from first to last.
-fn player_with(carnival: Size, order: Str) -> Player {
-  var player = Player.new()
-  _ = player.press(down.repeat(carnival) + enter)
-  for to, name in order.split_text(", ").list() { player.move(name, to) }
-  player
-}
-
-fn Player.move(edit self, name: Str, to: Size) {
-  from = @order().find(name) else panic("no {name}")
-  @app.plays[@app.selected].season.move(from, to)
-}
-
-// Opens the choice, and goes to this number.
-fn Player.choose(edit self, let_by: Size) -> Text {
-  @press("b" + up.repeat(@let_by()) + down.repeat(let_by))
-}
-
-fn Player.accept(edit self, let_by: Size) -> Text {
-  _ = @choose(let_by)
-  @press(" ")
-}
-
-fn Player.let_by(self) -> Size { @app.plays[@app.selected].season.order.let_by }
 
 const drummers_second = "Raindrops, Drummers, Paddle Steamer, Leaping Fish, Whirlpool, Coral Queens"
 
@@ -1031,23 +941,6 @@ test "the number is kept into a new year, and a replay uses the one that paraded
 
 const order_a = "Raindrops, Paddle Steamer, Leaping Fish, Drummers, Whirlpool, Coral Queens"
 const order_b = "Flag Couple, Full Moon, Drummers, Lamplighters, Fruit Sellers, Alley Cats, Sleepwalkers, Great Rooster"
-
-// Holds the next parade, checks its score, and goes back to the lineup.
-fn Player.parade_for(edit self, score: Int) {
-  expect @go_out().lines()[2].starts_with(" {score} points")
-  _ = @press(enter)
-}
-
-// Parades the order once with each number, for the score that's beside it.
-fn player_after(carnival: Size, order: Str, parades: [(Size, Int)]) -> Player {
-  var player = player_with(carnival, order)
-  for (let_by, score) in parades {
-    _ = player.accept(let_by)
-    player.parade_for(score)
-  }
-
-  player
-}
 
 // `changes` is how the line about the changes left begins.
 fn expect_order(screen: Str, order: Str, let_by: Size, changes: Str) {

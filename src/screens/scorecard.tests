@@ -1,5 +1,6 @@
 import /src/carnivals
 import /src/judging { Gap }
+import /src/testing/player { squeezed }
 
 // What the smallest window shows of a scorecard that has just this fault.
 fn lines_for(fault: Fault) -> List<Text> {
@@ -41,6 +42,6 @@ test "each place in the standings has its own verdict, which fits in 80 columns"
     lines = frame.text().lines()
     expect lines[0].trim() == verdict(rank)
     expect lines[0].contains(["Champions", "Runners-up", "Third", "Fourth", "Last"][rank])
-    expect lines[rank + 1].words().list().join(" ") == "{rank + 1}. Unidos do Vaga-Lume {score}"
+    expect squeezed(lines[rank + 1]) == "{rank + 1}. Unidos do Vaga-Lume {score}"
   }
 }

@@ -1,6 +1,6 @@
 // Small groups and avenues for tests, and a plain search of the changes that a player could make.
-import ./parade { Parade }
-import ./school { Avenue, Chapter, Group, Judge, Kind, Pause, Weight }
+import ../parade { Parade }
+import ../school { Avenue, Chapter, Group, Judge, Kind, Pause, Weight }
 
 pub fn wing(name: Str, weight: Weight = :light, chapter: Chapter? = none) -> Group {
   Group { name, kind: :wing, weight, chapter }
