@@ -3,6 +3,9 @@ import ./judging { clock, score_parade }
 import ./parade { Parade, march }
 import ./school { Carnival, Group }
 import ./season
+import ./testing/orders {
+  drummers_last, drummers_second, lineup_named, order_a, order_b, perfect_river, two_gaps_order,
+}
 
 test "a carnival has one set of drummers, and no two groups with the same name" {
   groups = all[each(0..all.size)].groups
@@ -35,22 +38,31 @@ test "each bay is where it should be, and the fifth is out of every judge's sigh
 
 // A perfect order and number for each carnival, found by trying every order that keeps the story in
 // sequence.
-const solutions: List<(List<Int>, Size)> = [
-  ([1, 2, 4, 3, 5, 0], 0),
-  ([4, 6, 0, 3, 1, 7, 5, 2], 0),
-  ([2, 6, 1, 5, 4, 8, 3, 7, 0], 0),
-  ([2, 4, 3, 7, 5, 8, 0, 6, 9, 1], 0),
-  ([6, 2, 4, 8, 7, 1, 0, 5, 3], 3),
+const solutions: List<(Text, Size)> = [
+  (perfect_river, 0),
+  (order_b, 0),
+  (
+    "Leaf Cutters, Pumpkin Porters, Pepper Jugglers, Bean Pot, Drummers, "
+      + "Little Cooks, Sugar Aunts, Flag Couple, Royal Anthill",
+    0,
+  ),
+  (
+    "Flag Couple, Old Guard, Shadow Troupe, Drummers, First Firefly, "
+      + "Candle Bearers, Neon Swarm, Spark Dancers, Rising Sun, Shining City",
+    0,
+  ),
+  (
+    "Kite Makers, Washerwomen, Weathervanes, Drummers, Dandelions, "
+      + "Windmill, Storm Clouds, Runaway Kite, Lost Umbrellas",
+    3,
+  ),
 ]
 
 test "every carnival has a perfect order, and starts far from it" {
   index = each(0..all.size)
   carnival = all[index]
   (order, let_by) = solutions[index]
-  expect order.sorted() == List.filled_by(carnival.groups.size, place => Int(place))
-
-  solved = order.map(group => carnival.groups[group])
-  expect score_parade(march(solved, carnival.avenue, let_by)).score() == 100
+  expect score_parade(parade_of(carnival, order, let_by)).score() == 100
   expect score_parade(march(carnival.groups, carnival.avenue)).score() < 70
 }
 
@@ -127,14 +139,8 @@ test "the fifth carnival has at least ten ways to win, and every one uses the ba
   expect wins >= 10
 }
 
-// The parade of a carnival's groups in this order, which is their names from first to last.
 fn parade_of(carnival: Carnival, order: Str, let_by: Size = 0) -> Parade {
-  lineup = order.split_text(", ").map(name => {
-    copy (carnival.groups.first_where(group => group.name == name) else panic("no {name}"))
-  })
-
-  expect lineup.size == carnival.groups.size
-  march(lineup, carnival.avenue, let_by)
+  march(lineup_named(carnival, order), carnival.avenue, let_by)
 }
 
 test "one chapter back is enough to lose" {
@@ -166,8 +172,8 @@ fn summary_of(carnival: Carnival, order: Str) -> Text {
 }
 
 test "ten seconds late is enough to lose, and the eleventh costs another point" {
-  ten = "Raindrops, Paddle Steamer, Leaping Fish, Whirlpool, Coral Queens, Drummers"
-  expect summary_of(all[0], ten) == "11:10, The parade ran 0:10 over its time -6, scores 94"
+  expect summary_of(all[0], drummers_last)
+    == "11:10, The parade ran 0:10 over its time -6, scores 94"
 
   eleven = "Raindrops, Leaping Fish, Whirlpool, Paddle Steamer, Coral Queens, Drummers"
   expect summary_of(all[0], eleven)
@@ -214,18 +220,17 @@ fn finishing_order(parade: Parade) -> Text {
 }
 
 test "letting one group by turns 85 into a win" {
-  order = "Raindrops, Paddle Steamer, Leaping Fish, Drummers, Whirlpool, Coral Queens"
-  expect score_parade(parade_of(all[0], order)).score() == 85
-  expect report_of(all[0], order, 1) == [
+  expect score_parade(parade_of(all[0], order_a)).score() == 85
+  expect report_of(all[0], order_a, 1) == [
     "bay 2:35 to 3:14, ends 10:34, scores 99",
     "2:51 -1 Dona Célia saw 12 m between Paddle Steamer and Leaping Fish",
   ]
-  expect finishing_order(parade_of(all[0], order, 1)).ends_with("Whirlpool, Drummers, Coral Queens")
+  expect finishing_order(parade_of(all[0], order_a, 1))
+    .ends_with("Whirlpool, Drummers, Coral Queens")
 }
 
 test "the hole that the drummers leave is a gap between the groups on either side" {
-  order = "Raindrops, Drummers, Paddle Steamer, Leaping Fish, Whirlpool, Coral Queens"
-  report = report_of(all[0], order, 3)
+  report = report_of(all[0], drummers_second, 3)
   expect report[0].ends_with("ends 10:26, scores 92")
   expect report[1..] == ["2:05 -8 Dona Célia saw 19 m between Raindrops and Paddle Steamer"]
 }
@@ -245,9 +250,7 @@ test "leading drummers hand over the lead, and then nobody is tired" {
 }
 
 test "one judge may mark two gaps ahead of one group" {
-  order = "Lamplighters, Full Moon, Fruit Sellers, Drummers, Alley Cats, Great Rooster, "
-    + "Sleepwalkers, Flag Couple"
-  card = score_parade(parade_of(all[1], order, 1))
+  card = score_parade(parade_of(all[1], two_gaps_order, 1))
   expect card.score() == 75
   expect card.marks.map(mark => "-{mark.points} {mark.reason()}") == [
     "-3 Dona Célia saw 14 m between Drummers and Alley Cats",
@@ -258,15 +261,13 @@ test "one judge may mark two gaps ahead of one group" {
 }
 
 test "drummers who let everyone by finish last, and can make the parade late" {
-  order = "Flag Couple, Full Moon, Drummers, Lamplighters, Fruit Sellers, Alley Cats, "
-    + "Sleepwalkers, Great Rooster"
-  expect summary_of(all[1], order) == "14:37, , scores 100"
-  expect report_of(all[1], order, 1)[0].ends_with("ends 14:45, scores 100")
+  expect summary_of(all[1], order_b) == "14:37, , scores 100"
+  expect report_of(all[1], order_b, 1)[0].ends_with("ends 14:45, scores 100")
 
-  report = report_of(all[1], order, 5)
+  report = report_of(all[1], order_b, 5)
   expect report[0].ends_with("ends 15:45, scores 92")
   expect report[1..] == ["15:45 -8 The parade ran 0:30 over its time"]
-  parade = parade_of(all[1], order, 5)
+  parade = parade_of(all[1], order_b, 5)
   expect finishing_order(parade).ends_with("Drummers")
   expect parade.lineup[score_parade(parade).marks[0].place].name == "Drummers"
 }

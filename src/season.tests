@@ -1,5 +1,6 @@
 import random
 import ./carnivals
+import ./testing/orders { lineup_named, order_a, perfect_river }
 import ./testing/samples { PlainOrder, avenue, fewest_by_hand, plain_behind, wing }
 
 fn season_of(names: [Str]) -> Season {
@@ -136,9 +137,9 @@ test "the number parades, and is kept from parade to parade and into a new year"
   expect season.last_year[1].value == season.last_year[3].value
 }
 
-// The first carnival's groups, by their places in its starting order.
-fn river(places: [Int], let_by: Size = 0) -> Order {
-  Order { lineup: places.map(place => carnivals.all[0].groups[place]), let_by }
+// An order of the first carnival.
+fn river(order: Str, let_by: Size = 0) -> Order {
+  Order { lineup: lineup_named(carnivals.all[0], order), let_by }
 }
 
 // Makes the changes by hand, so they have to be free or few enough.
@@ -156,7 +157,7 @@ test "the best outing has the highest score, and is the latest of equals" {
   (numbers, best) = each(([1, 0, 2], 0), ([0, 1, 2], 1), ([0, 2, 1], 2), ([2, 2, 0], 1))
   var season = Season.new(carnivals.all[0])
   for number in numbers {
-    season.arrange(river([1, 2, 4, 5, 3, 0], number))
+    season.arrange(river(order_a, number))
     season.go_out()
   }
 
@@ -166,7 +167,7 @@ test "the best outing has the highest score, and is the latest of equals" {
 // The first carnival, after one rehearsal in its perfect order.
 fn season_rehearsed_perfectly() -> Season {
   var season = Season.new(carnivals.all[0])
-  season.arrange(river([1, 2, 4, 3, 5, 0]))
+  season.arrange(river(perfect_river))
   season.go_out()
   season
 }
@@ -181,7 +182,7 @@ test "the way back may be shorter than the way there, and replaces the changes m
   last = copy season.order
   for _ in 0..each(0..=3) { season.move(1, 3) }
   expect season.bring_back_best()
-  expect season.order == river([1, 2, 4, 3, 5, 0]) and season.changes_left() == 2
+  expect season.order == river(perfect_river) and season.changes_left() == 2
   season.undo()
   expect season.order == last and season.changes_left() == 3
 }
@@ -211,7 +212,7 @@ test "a new year brings back last year's best from any distance, and undo leads 
   night = copy season
   for _ in 0..each(0, 20) { season.move(1, 3) }
   expect season.bring_back_best()
-  expect season.order == river([1, 2, 4, 3, 5, 0]) and season.changes_left() is none
+  expect season.order == river(perfect_river) and season.changes_left() is none
 
   for _ in 0..5 { season.undo() }
   expect season == night

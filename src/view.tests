@@ -5,6 +5,9 @@ import ./parade { Parade, march }
 import ./play { Play }
 import ./testing/samples { fewest_by_hand }
 import ./school { Carnival, Group }
+import ./testing/orders {
+  drummers_last, drummers_second, order_a, order_b, perfect_river, two_gaps_order,
+}
 import ./testing/player {
   Player, down, enter, escape, left, line_with, player_after, player_on_carnival_night, player_with,
   quit_question, right, squeezed, up,
@@ -66,9 +69,6 @@ test "the group at the cursor is pictured, even in a column that's wider than th
   }
 }
 
-// From the first carnival's starting order, these keys make its perfect one.
-const solve_river = " jjjjj kkk j "
-
 test "the scorecard gives the reason for every point that was lost" {
   var player = Player.new()
   _ = player.press(enter)
@@ -97,8 +97,7 @@ test "a fourth change is refused, until one is taken back" {
 }
 
 test "carnival night ranks the school, and then another year begins" {
-  var player = Player.new()
-  _ = player.press(enter + solve_river)
+  var player = player_with(0, perfect_river)
   for _ in 0..3 {
     expect player.go_out().contains("100 points")
     _ = player.press(enter)
@@ -652,8 +651,7 @@ test "the screens agree with the model as r is used near the best order, and far
 }
 
 test "a perfect scorecard has no mark to choose or to show" {
-  var player = Player.new()
-  _ = player.press(enter + solve_river)
+  var player = player_with(0, perfect_river)
   card = player.go_out()
   expect card.contains("The judges found nothing to mark.")
   expect player.press("{down} {up} ") == card
@@ -814,8 +812,6 @@ test "the question outlasts a change in the window's size" {
   expect player.press("n") == before
 }
 
-const drummers_second = "Raindrops, Drummers, Paddle Steamer, Leaping Fish, Whirlpool, Coral Queens"
-
 test "while a number is being chosen, the Drums column is for the order after rejoining" {
   var player = player_with(0, drummers_second)
   before = player.screen()
@@ -882,9 +878,7 @@ test "numbers and moves share the three changes, and undo restores both" {
 }
 
 test "the lineup adds up both gaps that a judge marked ahead of one group" {
-  order = "Lamplighters, Full Moon, Fruit Sellers, Drummers, Alley Cats, Great Rooster, "
-    + "Sleepwalkers, Flag Couple"
-  var player = player_with(1, order)
+  var player = player_with(1, two_gaps_order)
   _ = player.accept(1)
   expect player.go_out().contains("75 points")
   expect line_with(player.press(enter), "Alley Cats").trim().ends_with("gap -13")
@@ -911,9 +905,7 @@ test "the moment of the drummers' hole shows the judge, and the groups on either
 }
 
 test "the moment of being late shows the drummers, if they finish last" {
-  order = "Flag Couple, Full Moon, Drummers, Lamplighters, Fruit Sellers, Alley Cats, "
-    + "Sleepwalkers, Great Rooster"
-  var player = player_with(1, order)
+  var player = player_with(1, order_b)
   _ = player.accept(5)
   expect player.go_out().contains("92 points")
   moment = player.press(" ")
@@ -922,8 +914,7 @@ test "the moment of being late shows the drummers, if they finish last" {
 }
 
 test "the number is kept into a new year, and a replay uses the one that paraded" {
-  order = "Raindrops, Paddle Steamer, Leaping Fish, Drummers, Whirlpool, Coral Queens"
-  var player = player_with(0, order)
+  var player = player_with(0, order_a)
   _ = player.accept(1)
   _ = player.press("g{enter}{enter}".repeat(3))
   expect player.go_out().contains("Champions!")
@@ -938,9 +929,6 @@ test "the number is kept into a new year, and a replay uses the one that paraded
 
   expect player.press("m{down}{enter}").contains("Bay at 80 m: the drummers let 0 by")
 }
-
-const order_a = "Raindrops, Paddle Steamer, Leaping Fish, Drummers, Whirlpool, Coral Queens"
-const order_b = "Flag Couple, Full Moon, Drummers, Lamplighters, Fruit Sellers, Alley Cats, Sleepwalkers, Great Rooster"
 
 // `changes` is how the line about the changes left begins.
 fn expect_order(screen: Str, order: Str, let_by: Size, changes: Str) {
@@ -992,13 +980,12 @@ test "r spends a change on a number that a move had lowered" {
 }
 
 test "r spends no change on a number that its move lowers" {
-  order = "Raindrops, Paddle Steamer, Leaping Fish, Whirlpool, Coral Queens, Drummers"
-  var player = player_with(0, order)
+  var player = player_with(0, drummers_last)
   player.parade_for(94)
   player.move("Drummers", 1)
   _ = player.accept(3)
   player.parade_for(92)
-  expect_order(player.press("r"), order, 0, "2 changes left.")
+  expect_order(player.press("r"), drummers_last, 0, "2 changes left.")
 }
 
 test "of equal scores, r brings back the latest" {

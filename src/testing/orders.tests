@@ -1,0 +1,32 @@
+// The orders that several tests use. Each is written as its groups' names, from first to last.
+import /src/school { Carnival, Group }
+
+// One of the first carnival's perfect orders, with 0.
+pub const perfect_river =
+  "Raindrops, Paddle Steamer, Leaping Fish, Whirlpool, Drummers, Coral Queens"
+
+// In the first carnival. It scores 85 with 0, 99 with 1 and 92 with 2.
+pub const order_a = "Raindrops, Paddle Steamer, Leaping Fish, Drummers, Whirlpool, Coral Queens"
+
+// In the first carnival. With 3, the drummers leave a hole that a judge sees.
+pub const drummers_second =
+  "Raindrops, Drummers, Paddle Steamer, Leaping Fish, Whirlpool, Coral Queens"
+
+// In the first carnival. It's flawless, but ten seconds late.
+pub const drummers_last =
+  "Raindrops, Paddle Steamer, Leaping Fish, Whirlpool, Coral Queens, Drummers"
+
+// In the second carnival. It's perfect with 0 or 1. With 5, the drummers finish last, and late.
+pub const order_b = "Flag Couple, Full Moon, Drummers, Lamplighters, Fruit Sellers, Alley Cats, "
+  + "Sleepwalkers, Great Rooster"
+
+// In the second carnival. With 1, a judge marks two gaps ahead of the Alley Cats.
+pub const two_gaps_order = "Lamplighters, Full Moon, Fruit Sellers, Drummers, Alley Cats, "
+  + "Great Rooster, Sleepwalkers, Flag Couple"
+
+// The order has to name each of the carnival's groups once.
+pub fn lineup_named(carnival: Carnival, order: Str) -> List<Group> {
+  names = order.split_text(", ").map(name => copy name)
+  expect names.sorted() == carnival.groups.map(group => group.name).sorted()
+  names.flat_map(name => carnival.groups.filter(group => group.name == name))
+}
