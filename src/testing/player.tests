@@ -119,3 +119,12 @@ pub fn line_with(screen: Str, text: Str) -> Text {
 
 // Its words, with one space between each and the next.
 pub fn squeezed(text: Str) -> Text { text.words().list().join(" ") }
+
+// The lineup's screen has to show this order and number. `changes` is how its line about the
+// changes left begins.
+pub fn expect_order(screen: Str, order: Str, let_by: Size, changes: Str) {
+  lines = screen.lines()
+  for place, name in order.split_text(", ").list() { expect lines[3 + place].contains(" {name} ") }
+  expect lines[13].contains("the drummers let {let_by} by")
+  expect lines[1].trim().starts_with(changes)
+}
