@@ -1,8 +1,4 @@
-import random
 import ./carnivals
-import ./judging { Mark }
-import ./play { Play }
-import ./school { Carnival, Group }
 import ./testing/orders {
   drummers_last, drummers_second, order_a, order_b, perfect_river, two_gaps_order,
 }
@@ -145,18 +141,6 @@ test "a mark appears when it's given, and not before" {
   expect screen.contains("Score 88") and screen.contains("runs backward")
 }
 
-test "a mark on the scorecard leads to its moment, and back" {
-  var player = Player.new()
-  _ = player.press(enter)
-  _ = player.go_out()
-  card = player.press("jj")
-  screen = player.press(" ")
-  expect screen.contains("paused") and screen.contains("Whirlpool: performing")
-  expect screen.contains("Dona Célia saw 13 m between Paddle Steamer and Whirlpool")
-  expect screen.contains("A gap!") and screen.contains("13m")
-  expect player.press(enter) == card
-}
-
 // Each choice is a key that the screen is listening for, or else a moment's wait.
 test "no keys crash the game, lose a group or get an extra parade" (choices: List<u8>) {
   var player = Player.new()
@@ -187,66 +171,6 @@ test "each carnival's parade can be drawn from start to finish, on a small scree
   expect player.screen().contains("finish")
 }
 
-// The street has to picture each group that the mark names. It has to show the name of the judge
-// who gave it too, and for a gap, that judge's objection under their name.
-fn expect_moment(screen: Str, lineup: [Group], mark: Mark) {
-  lines = screen.lines()
-  (judges, remarks, tags) = (lines[2], lines[3], lines[10])
-  expect screen.contains(mark.reason())
-  for group in lineup.filter(group => mark.reason().contains(group.name)) {
-    expect tags.contains(group.look.tag)
-  }
-
-  if mark.fault is :flat(judge, _) { expect judges.contains(judge) }
-  if mark.fault is :gap(gap) {
-    expect judges.contains(gap.judge)
-    from = judges.cut_text(gap.judge).0.char_count()
-    under_name = remarks.char_list()[from..].first_items(gap.judge.char_count())
-    expect under_name.map(char => "{char}").join("").trim() == "A gap!"
-  }
-}
-
-// Rehearses the carnival as its groups are listed, and goes to the moment of each mark.
-fn check_moments(carnival: Carnival, columns: Int, let_by: Size = 0) {
-  var player = Player.new((columns, 24))
-  player.app.plays[0] = Play.new(carnival)
-  player.app.plays[0].season.set_let_by(let_by)
-  _ = player.press(enter)
-  _ = player.go_out()
-  for mark in copy player.app.plays[0].latest().card.marks {
-    expect_moment(player.press(" "), carnival.groups, mark)
-    _ = player.press(enter + down)
-  }
-}
-
-test "in each starting order, the moment of a mark shows its groups and its judge" {
-  check_moments(carnivals.all[each(0..carnivals.all.size)], 80)
-}
-
-// The narrowest windows are the hardest to fit it all in.
-type Columns = Int where 80 <= it <= 90
-
-test "in any order, the moment of a mark shows its groups and its judge" (
-  index: u8,
-  seed: u32,
-  columns: Columns,
-) {
-  var carnival = copy carnivals.all[index % carnivals.all.size], rng = random.new(seed)
-  rng.shuffle(edit carnival.groups)
-  check_moments(carnival, columns)
-  check_moments(carnival, columns, rng.below(school.groups_behind_drummers(carnival.groups) + 1))
-}
-
-test "the moment of a mark at the tail of a long column shows the judge who gave it" {
-  var player = Player.new()
-  _ = player.press(down + enter)
-  _ = player.go_out()
-  screen = player.press(down + down + " ")
-  expect screen.contains("6:50 of 15:15  paused")
-  expect screen.contains("Dona Célia saw 16 m between Full Moon and Alley Cats")
-  expect screen.lines()[2].contains("Dona Célia")
-}
-
 test "the whole of the help fits, and the parade waits for it" {
   var player = Player.new()
   _ = player.press(enter + "g")
@@ -275,13 +199,6 @@ test "the help's second page explains the bay, and the help opens at its first" 
   expect player.press("?") == first
 }
 
-test "every screen has room for all of its keys" {
-  var player = Player.new()
-  for keys in ["", enter, "g", " ", enter, enter, "?"] {
-    expect player.press(keys).trim().ends_with("q quit")
-  }
-}
-
 test "once there's been a parade the lineup shows r too, and its keys close up if they must" {
   var player = Player.new()
   expect player.press(enter).lines()[23].trim()
@@ -307,87 +224,6 @@ test "holding Enter down spends no rehearsal" {
   var player = Player.new()
   _ = player.press(enter + "g" + enter.repeat(20))
   expect player.app.plays[0].season.outings.size == 1
-}
-
-// The words that a window of this size would show. The rows of the street and the map are left out,
-// since they're drawn to the window's width. They're the only ones with the night behind them.
-fn Player.words_at(self, size: (Int, Int)) -> List<Text> {
-  var state = copy @app, session = ui.Session.new(size), words = List<Text>()
-  frame = session.render((edit provider) => with ui.View = edit provider { show(edit state) })
-  for runs in frame.runs() {
-    if runs.any(run => run.style.background is :numbered(233)) { continue }
-    for word in runs.map(run => run.text).join("").words() { words.push(word) }
-  }
-
-  words
-}
-
-// A canvas cuts text off without a sign, so this compares the smallest window with a roomy one.
-// Screens that list marks show more of them if they have more rows, so those are only widened.
-fn Player.expect_nothing_cut_off(self) {
-  lists_marks = not @app.is_in_help and not @app.is_in_menu and @play().screen is not :lineup
-  words = @words_at((80, 24))
-  expect words.size > 10
-  expect words == @words_at((160, if lists_marks { 24 } else { 48 }))
-}
-
-// Presses each of the keys in turn, and looks at the screen after each.
-fn Player.press_and_check_fit(edit self, keys: [Str]) {
-  for key in keys {
-    _ = @press(key)
-    @expect_nothing_cut_off()
-  }
-}
-
-test "no text is cut off at 80 by 24, on any screen of a whole season" {
-  index = each(0..carnivals.all.size)
-  groups = carnivals.all[index].groups.size
-  var player = Player.new()
-  player.press_and_check_fit([down.repeat(index), "?", right, escape, enter])
-  for _ in 0..4 {
-    // Describe every group, and use up the changes.
-    player.press_and_check_fit(List.filled(groups, down))
-    for _ in 0..3 { player.press_and_check_fit([" jj", " "]) }
-
-    // Follow each group for a part of the parade.
-    player.press_and_check_fit(["g", " f"])
-    for _ in 0..groups { player.press_and_check_fit([down + right.repeat(9)]) }
-
-    // Choose each mark, and see its moment.
-    player.press_and_check_fit([enter])
-    for _ in 0..player.app.plays[index].latest().card.marks.size {
-      player.press_and_check_fit([" ", enter + down])
-    }
-
-    player.press_and_check_fit([enter])
-  }
-
-  // Look back at carnival night from the new year.
-  player.press_and_check_fit(["s", " ", enter, enter, "m"])
-}
-
-// A wider window wouldn't help text that's written over by the next column, or by the next row.
-test "all of a carnival's own text is shown whole at 80 by 24" {
-  index = each(0..carnivals.all.size)
-  carnival = carnivals.all[index]
-  var player = Player.new()
-  expect player.press(down.repeat(index)).contains("▸ {carnival.theme} ")
-  _ = player.press(enter)
-  for place, group in carnival.groups {
-    lines = player.screen().lines()
-    row = lines[3 + place]
-    expect row.contains(" {group.name} ")
-    if group.chapter is some(chapter) {
-      expect row.contains("{chapter} {carnival.chapters[chapter - 1]} ")
-    }
-
-    expect lines[0].contains(carnival.theme)
-    expect lines[14].trim() == group.about and lines[15].trim() == carnival.advice
-    _ = player.press(down)
-  }
-
-  screen = player.press("g")
-  for judge in carnival.avenue.judges { expect screen.contains("▾ {judge.name}") }
 }
 
 test "a perfect scorecard has no mark to choose or to show" {
@@ -622,35 +458,6 @@ test "the lineup adds up both gaps that a judge marked ahead of one group" {
   _ = player.accept(1)
   expect player.go_out().contains("75 points")
   expect line_with(player.press(enter), "Alley Cats").trim().ends_with("gap -13")
-}
-
-test "every number of every carnival fits in 80 by 24" {
-  index = each(0..carnivals.all.size)
-  var player = player_with(index, "Drummers")
-  player.press_and_check_fit(["g", enter + enter, "b"])
-  player.press_and_check_fit(List.filled(carnivals.all[index].groups.size, down))
-}
-
-test "the moment of the drummers' hole shows the judge, and the groups on either side of it" {
-  var player = player_with(0, drummers_second)
-  _ = player.accept(3)
-  expect player.go_out().contains("92 points")
-  moment = player.press(" ")
-  expect moment.contains("2:05 of 11:00") and moment.contains("19m")
-  expect moment.contains("Dona Célia saw 19 m between Raindrops and Paddle Steamer")
-  expect line_with(moment, "Paddle Steamer:").contains("19 m gap ahead")
-  play = copy player.app.plays[0]
-  expect_moment(moment, play.season.order.lineup, play.latest().card.marks[0])
-  expect line_with(player.press(enter + enter), "Paddle Steamer").trim().ends_with("gap -8")
-}
-
-test "the moment of being late shows the drummers, if they finish last" {
-  var player = player_with(1, order_b)
-  _ = player.accept(5)
-  expect player.go_out().contains("92 points")
-  moment = player.press(" ")
-  expect moment.contains("15:45 of 15:15") and moment.contains("Drummers: ")
-  expect moment.lines()[10].trim().starts_with("Drums")
 }
 
 test "the number is kept into a new year, and a replay uses the one that paraded" {

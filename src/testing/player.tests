@@ -128,3 +128,25 @@ pub fn expect_order(screen: Str, order: Str, let_by: Size, changes: Str) {
   expect lines[13].contains("the drummers let {let_by} by")
   expect lines[1].trim().starts_with(changes)
 }
+
+// A canvas cuts text off without a sign, so this compares the smallest window with a roomy one.
+// Screens that list marks show more of them if they have more rows, so those are only widened.
+pub fn Player.expect_nothing_cut_off(self) {
+  lists_marks = not @app.is_in_help and not @app.is_in_menu and @play().screen is not :lineup
+  words = @words_at((80, 24))
+  expect words.size > 10
+  expect words == @words_at((160, if lists_marks { 24 } else { 48 }))
+}
+
+// The words that a window of this size would show. The rows of the street and the map are left out,
+// since they're drawn to the window's width. They're the only ones with the night behind them.
+fn Player.words_at(self, size: (Int, Int)) -> List<Text> {
+  var state = copy @app, session = ui.Session.new(size), words = List<Text>()
+  frame = session.render((edit provider) => with ui.View = edit provider { view.show(edit state) })
+  for runs in frame.runs() {
+    if runs.any(run => run.style.background is :numbered(233)) { continue }
+    for word in runs.map(run => run.text).join("").words() { words.push(word) }
+  }
+
+  words
+}
