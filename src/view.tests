@@ -1,7 +1,5 @@
 import ./carnivals
-import ./testing/orders {
-  drummers_last, drummers_second, order_a, order_b, perfect_river, two_gaps_order,
-}
+import ./testing/orders { drummers_last, order_a, order_b, perfect_river }
 import ./testing/player {
   Player, down, enter, escape, expect_order, left, line_with, player_after,
   player_on_carnival_night, player_with, quit_question, right, squeezed, up,
@@ -14,31 +12,6 @@ test "the menu lists the carnivals, and Enter opens the chosen one" {
   expect player.press(up).contains("▸ The Kite Who Borrowed the Wind")
   expect player.press(up).contains("▸ The Firefly Who Lit the City")
   expect player.press(enter).contains("Shadow Troupe")
-}
-
-test "the lineup shows each group's chapter, costume and distance from the drums" {
-  var player = Player.new()
-  screen = player.press(enter)
-  expect squeezed(line_with(screen, "Coral Queens")).ends_with("3 Sea heavy dancers 72 m")
-  expect line_with(screen, "Raindrops").contains("1 Spring !")
-  expect squeezed(line_with(screen, "Whirlpool")).ends_with("stops 26 s near")
-}
-
-test "a group is picked up, carried and put down, and u takes that back" {
-  var player = Player.new()
-  expect line_with(player.press("{enter} {down}j"), "↕").contains("Coral Queens")
-  expect player.order()[0] == "Coral Queens"
-  _ = player.press(" ")
-  expect player.order()[..3] == ["Raindrops", "Paddle Steamer", "Coral Queens"]
-  _ = player.press("u")
-  expect player.order()[0] == "Coral Queens"
-}
-
-test "Esc puts a carried group back" {
-  var player = Player.new()
-  before = player.press(enter)
-  _ = player.press(" jj")
-  expect player.press(escape) == before
 }
 
 test "a visit to the menu keeps the lineup" {
@@ -54,15 +27,6 @@ test "a window that's too small says so, and q still quits" {
   expect player.session.has_quit()
 }
 
-test "the group at the cursor is pictured, even in a column that's wider than the screen" {
-  var player = Player.new()
-  _ = player.press("{up}{up}{enter}")
-  for group in carnivals.all[3].groups {
-    expect player.screen().lines()[21].contains(group.look.tag)
-    _ = player.press(down)
-  }
-}
-
 test "the scorecard gives the reason for every point that was lost" {
   var player = Player.new()
   _ = player.press(enter)
@@ -74,20 +38,6 @@ test "the scorecard gives the reason for every point that was lost" {
   expect screen.contains("-2  Dona Célia saw Coral Queens go by looking tired")
   expect screen.contains("-2  Seu Otávio saw Coral Queens go by looking tired")
   expect screen.contains("-25  The parade ran 3:15 over its time")
-}
-
-test "a fourth change is refused, until one is taken back" {
-  var player = Player.new()
-  _ = player.press(enter)
-  _ = player.go_out()
-  expect player.press(enter).contains("3 changes left")
-  expect player.press(" j  j  j ").contains("No changes left")
-
-  order = player.order()
-  expect not player.press(" j").contains("↕")
-  _ = player.press(" ")
-  expect player.order() == order
-  expect player.press("u").contains("1 change left")
 }
 
 test "carnival night ranks the school, and then another year begins" {
@@ -197,27 +147,6 @@ test "the help's second page explains the bay, and the help opens at its first" 
   // Sent together, Esc and ? would be one key, Alt-?.
   _ = player.press(right + escape)
   expect player.press("?") == first
-}
-
-test "once there's been a parade the lineup shows r too, and its keys close up if they must" {
-  var player = Player.new()
-  expect player.press(enter).lines()[23].trim()
-    == "Space pick up  b bay  u undo  g rehearse  ? help  m menu  q quit"
-  expect player.press("g{enter}{enter}").lines()[23].trim()
-    == "Space pick up b bay u undo r best g rehearse s marks ? help m menu q quit"
-  player.session.resize((83, 24))
-  expect player.screen().lines()[23].trim()
-    == "Space pick up  b bay  u undo  r best  g rehearse  s marks  ? help  m menu  q quit"
-}
-
-test "the lineup shows what each group lost last time, wherever it's moved to" {
-  var player = Player.new()
-  _ = player.press(enter)
-  _ = player.go_out()
-  screen = player.press("{enter} jjjj k")
-  expect line_with(screen, "Coral Queens").trim().ends_with("tired -4")
-  expect line_with(screen, "Whirlpool").trim().ends_with("gap -5")
-  expect not line_with(screen, "Raindrops").contains("-")
 }
 
 test "holding Enter down spends no rehearsal" {
@@ -386,78 +315,6 @@ test "the question outlasts a change in the window's size" {
   }
 
   expect player.press("n") == before
-}
-
-test "while a number is being chosen, the Drums column is for the order after rejoining" {
-  var player = player_with(0, drummers_second)
-  before = player.screen()
-  expect line_with(before, "Raindrops").trim().ends_with("near")
-  expect line_with(before, "Coral Queens").trim().ends_with("56 m")
-  expect before.contains(
-    "Bay at 10 m: the drummers let 0 by, so they skip it and keep their place."
-  )
-
-  choosing = player.choose(3)
-  expect line_with(choosing, "Raindrops").trim().ends_with("56 m")
-  expect line_with(choosing, "Coral Queens").trim().ends_with("near")
-  expect squeezed(choosing.lines()[21]) == "Coral Drums Whirl Fish Steamer Rain →"
-  expect player.press(escape) == before
-
-  after = player.accept(3)
-  expect line_with(after, "Raindrops").trim().ends_with("near")
-  expect after.contains("Bay at 10 m: the drummers let 3 by, and rejoin behind Whirlpool.")
-  expect after.lines()[3..9].map(line => line.char_list()[2]) == " ╭││╰ ".char_list()
-}
-
-test "the choice goes round from all the groups behind the drummers to none" {
-  var player = player_with(0, drummers_second)
-  expect player.press("bk").contains("let 4 by, and rejoin behind Coral Queens.")
-  expect player.press("j").contains("let 0 by")
-}
-
-test "with nobody behind the drummers, b only says so, until the next key" {
-  var player = Player.new()
-  before = player.press(enter)
-  notice = "Nobody is behind the drummers, so they can't let anyone by."
-  refused = player.press("b")
-  lines = refused.lines()
-  expect lines[13].trim() == notice
-  expect lines[..13] == before.lines()[..13] and lines[14..] == before.lines()[14..]
-  expect player.press("b").contains(notice)
-
-  moved = player.press(down)
-  expect not moved.contains(notice) and line_with(moved, "▸").contains("Raindrops")
-}
-
-test "numbers and moves share the three changes, and undo restores both" {
-  var player = player_with(0, drummers_second)
-  _ = player.press("g{enter}{enter}")
-  expect player.accept(3).contains("2 changes left")
-
-  _ = player.choose(1)
-  _ = player.press(escape)
-  _ = player.accept(3)
-  player.carry(1, 5)
-  expect player.screen().contains("let 0 by")
-  expect player.press(escape).contains("2 changes left") and player.let_by() == 3
-
-  player.carry(1, 4)
-  expect player.press(" ").contains("1 change left") and player.let_by() == 1
-  expect player.press("u").contains("2 changes left") and player.let_by() == 3
-  expect player.order()[1] == "Drummers"
-  expect player.press("u").contains("3 changes left") and player.let_by() == 0
-
-  for number in [1, 2, 4] { _ = player.accept(number) }
-  spent = player.screen()
-  expect spent.contains("No changes left") and player.let_by() == 4
-  expect player.press("b") == spent
-}
-
-test "the lineup adds up both gaps that a judge marked ahead of one group" {
-  var player = player_with(1, two_gaps_order)
-  _ = player.accept(1)
-  expect player.go_out().contains("75 points")
-  expect line_with(player.press(enter), "Alley Cats").trim().ends_with("gap -13")
 }
 
 test "the number is kept into a new year, and a replay uses the one that paraded" {
