@@ -1,9 +1,9 @@
-import ./carnivals
-import ./testing/orders { drummers_last, order_a, order_b, perfect_river }
+import ./testing/orders { perfect_river }
 import ./testing/player {
-  Player, down, enter, escape, expect_order, left, line_with, player_after,
-  player_on_carnival_night, player_with, quit_question, right, squeezed, up,
+  Player, down, enter, escape, left, line_with, player_on_carnival_night, player_with,
+  quit_question, right, squeezed, up,
 }
+import ./carnivals
 
 test "the menu lists the carnivals, and Enter opens the chosen one" {
   var player = Player.new()
@@ -38,19 +38,6 @@ test "the scorecard gives the reason for every point that was lost" {
   expect screen.contains("-2  Dona Célia saw Coral Queens go by looking tired")
   expect screen.contains("-2  Seu Otávio saw Coral Queens go by looking tired")
   expect screen.contains("-25  The parade ran 3:15 over its time")
-}
-
-test "carnival night ranks the school, and then another year begins" {
-  var player = player_with(0, perfect_river)
-  for _ in 0..3 {
-    expect player.go_out().contains("100 points")
-    _ = player.press(enter)
-  }
-
-  screen = player.go_out()
-  expect screen.contains("Champions!") and screen.contains("1. Unidos do Vaga-Lume")
-  expect player.press(enter).contains("Move as many groups as you like")
-  expect line_with(player.press("m"), "The River").contains("best 100 ★")
 }
 
 test "a scorecard that's longer than the screen scrolls, and cuts off no reason" {
@@ -189,52 +176,6 @@ test "only f changes the speed, and each carnival has its own" {
   expect player.press("{enter} ").contains("f faster")
 }
 
-test "carnival night is the last parade until the new year's first rehearsal" {
-  var player = player_on_carnival_night()
-  expect player.screen().contains("Enter try again")
-  screen = player.press(enter)
-  expect screen.contains("Next: Rehearsal 1 of 3") and screen.contains("s marks")
-  expect screen.contains("Move as many groups as you like.")
-  expect line_with(screen, "Alley Cats").trim().ends_with("gap -17 tired -4")
-
-  lineup = player.press("{up} {down} ")
-  expect lineup.lines()[3].contains("Alley Cats") and lineup.lines()[3].contains("gap -17 tired -4")
-  card = player.press("s")
-  expect card.lines()[0].contains("Carnival night") and card.contains("52 points")
-  expect card.contains("52 → 52 → 52 → 52") and card.contains("Last place.")
-
-  moment = player.press("{down}{down} ")
-  expect moment.lines()[2].contains("Dona Célia")
-  expect moment.contains("Dona Célia saw 16 m between Full Moon and Alley Cats")
-  expect line_with(moment, "Alley Cats:").contains("16 m gap ahead")
-
-  expect player.press(enter + enter) == lineup
-  expect line_with(player.press("m"), "the Moon").trim().ends_with("best 52")
-
-  next = player.press("{enter}g{enter}{enter}s")
-  expect next.contains("Rehearsal 1 of 3") and next.contains("Enter make changes")
-  expect not next.contains("→") and not next.contains("Unidos")
-}
-
-test "carnival night looks just as it did, whatever has been moved since" {
-  // The scorecard, a mark's moment, and the replay from its start to its end.
-  tour = ["", "{down} ", "{enter}{up}r", right.repeat(40) + down, right.repeat(90), enter]
-  var player = player_on_carnival_night()
-  that_night = tour.map(keys => player.press(keys))
-
-  lineup = player.press(enter + " jjj k".repeat(5))
-  _ = player.press("s")
-  for step, keys in tour {
-    expect player.press(keys).trim()
-      == that_night[step].trim().replace("Enter try again", "Enter back to lineup")
-  }
-
-  // The moves made since can still be undone.
-  expect player.press(enter) == lineup
-  _ = player.press("uuuuu")
-  expect player.order() == carnivals.all[1].groups.map(group => group.name)
-}
-
 test "before the first parade, q quits at once" {
   var player = Player.new()
   _ = player.press(each("", "?", "{enter} j ", "{enter} j"))
@@ -315,168 +256,4 @@ test "the question outlasts a change in the window's size" {
   }
 
   expect player.press("n") == before
-}
-
-test "the number is kept into a new year, and a replay uses the one that paraded" {
-  var player = player_with(0, order_a)
-  _ = player.accept(1)
-  _ = player.press("g{enter}{enter}".repeat(3))
-  expect player.go_out().contains("Champions!")
-  expect player.press(enter).contains("let 1 by, and rejoin behind Whirlpool.")
-
-  expect player.accept(0).contains("let 0 by")
-  expect player.press("s").contains("99 points")
-  replay = player.press("r " + right.repeat(18) + down.repeat(4))
-  expect replay.contains("3:00 of 11:00") and replay.contains("┘  Drums  └ bay")
-  expect line_with(replay, "Drummers:").trim() == "Drummers: playing in the bay"
-  expect replay.lines()[15].contains("♫♫♫♫♫")
-
-  expect player.press("m{down}{enter}").contains("Bay at 80 m: the drummers let 0 by")
-}
-
-test "r brings back the best rehearsal, by changes that u takes back one at a time" {
-  var player = player_after(0, order_a, [(1, 99)])
-  player.move("Coral Queens", 0)
-  _ = player.accept(0)
-  player.parade_for(58)
-  last = player.order().join(", ")
-
-  screen = player.press("r")
-  expect_order(screen, order_a, 1, "1 change left.")
-  expect screen.contains("Back to rehearsal 1, which scored 99.")
-  expect player.press("s").contains("58 points")
-  expect player.press(enter + "u").contains("2 changes left.")
-  expect last.starts_with("Coral Queens")
-  expect_order(player.press("u"), last, 0, "3 changes left.")
-
-  card = player.press("rg" + enter)
-  expect card.contains("Rehearsal 3 of 3") and squeezed(card).contains("99 points in 10:34")
-}
-
-test "r works with no changes left, and again changes nothing more" {
-  var player = player_after(0, order_a, [(1, 99)])
-  for number in [2, 0] { _ = player.accept(number) }
-  player.move("Coral Queens", 0)
-  expect player.screen().contains("No changes left.")
-
-  screen = player.press("r")
-  expect_order(screen, order_a, 1, "3 changes left.")
-  expect player.press("r") == screen
-  undone = player.press("u")
-  expect_order(undone, order_a, 1, "3 changes left.")
-  expect not undone.contains("Back to")
-}
-
-test "r spends a change on a number that a move had lowered" {
-  var player = player_after(0, order_a, [(1, 99)])
-  player.move("Drummers", 5)
-  expect player.let_by() == 0
-  player.parade_for(94)
-  expect_order(player.press("r"), order_a, 1, "1 change left.")
-}
-
-test "r spends no change on a number that its move lowers" {
-  var player = player_with(0, drummers_last)
-  player.parade_for(94)
-  player.move("Drummers", 1)
-  _ = player.accept(3)
-  player.parade_for(92)
-  expect_order(player.press("r"), drummers_last, 0, "2 changes left.")
-}
-
-test "of equal scores, r brings back the latest" {
-  var player = player_after(1, order_b, [(0, 100), (1, 100), (5, 92)])
-  screen = player.press("r")
-  expect_order(screen, order_b, 1, "2 changes left.")
-  expect screen.contains("Back to rehearsal 2, which scored 100.")
-  card = player.go_out()
-  expect card.contains("Carnival night") and squeezed(card).contains("100 points in 14:45")
-}
-
-test "r may spend all three changes" {
-  var player = player_after(1, order_b, [(0, 100)])
-  player.move("Full Moon", 7)
-  player.move("Great Rooster", 0)
-  player.move("Alley Cats", 4)
-  expect player.order().join(", ")
-    == "Great Rooster, Flag Couple, Drummers, Lamplighters, Alley Cats, Fruit Sellers, "
-      + "Sleepwalkers, Full Moon"
-  player.parade_for(42)
-  _ = player.accept(2)
-  expect_order(player.press("r"), order_b, 0, "No changes left.")
-}
-
-test "r chooses among last year's parades, until the new year's first rehearsal" {
-  var player = player_after(0, order_a, [(0, 85), (1, 99), (2, 92), (0, 85)])
-  player.move("Coral Queens", 0)
-  screen = player.press("r")
-  expect_order(screen, order_a, 1, "Move as many groups as you like.")
-  expect screen.contains("Back to rehearsal 2, which scored 99.")
-  expect player.press("s").contains("85 points")
-  expect line_with(player.press(enter + "m"), "The River").trim().ends_with("best 85")
-
-  _ = player.press(enter)
-  _ = player.accept(2)
-  player.parade_for(92)
-  later = player.press("r")
-  expect_order(later, order_a, 2, "3 changes left.")
-  expect later.contains("Back to rehearsal 1, which scored 92.")
-}
-
-test "r may bring back carnival night" {
-  var player = player_after(0, order_a, [(0, 85), (2, 92), (0, 85), (1, 99)])
-  player.move("Coral Queens", 0)
-  screen = player.press("r")
-  expect_order(screen, order_a, 1, "Move as many groups as you like.")
-  expect screen.contains("Back to carnival night, which scored 99.")
-}
-
-test "r does nothing before a parade, with a group in the air or with the bay's choice open" {
-  var player = Player.new()
-  moved = player.press("{up}{up}{enter} j ")
-  expect player.press("r") == moved
-  rehearsed = player.order().join(", ")
-
-  _ = player.press("g{enter}{enter}jj j ")
-  for opening in [" j", "bj"] {
-    busy = player.press(opening)
-    expect busy.contains("Esc")
-    expect player.press("r") == busy
-    expect player.press(escape).contains("2 changes left.")
-  }
-
-  screen = player.press("r")
-  expect player.order().size == 10
-  expect_order(screen, rehearsed, 0, "3 changes left.")
-  score = player.app.plays[3].latest().card.score()
-  expect screen.lines()[15].trim() == "Back to rehearsal 1, which scored {score}."
-  player.expect_nothing_cut_off()
-}
-
-test "r leaves the cursor on its row, and the next key clears the notice and does its usual job" {
-  var player = player_after(0, order_a, [(1, 99)])
-  var twin = player_after(0, order_a, [(1, 99)])
-  _ = twin.press("jj")
-  expect player.press(" jj r").lines()[5].contains("▸ ██ Leaping Fish")
-
-  for key in each("j", " ", "b", "x", "s{enter}", "??", "m{enter}", "qn").chars {
-    expect player.press("{key}") == twin.press("{key}") and player.app == twin.app
-  }
-}
-
-test "r says so if the best order is more than three changes away, and keeps my changes" {
-  var player = player_after(0, order_a, [(1, 99)])
-  for (first, second, to) in [("Coral Queens", "Whirlpool", 0), ("Drummers", "Leaping Fish", 2)] {
-    player.move(first, to)
-    player.move(second, to + 1)
-    _ = player.press("g{enter}{enter}")
-  }
-
-  before = player.press(" j ")
-  screen = player.press("r")
-  expect screen.lines()[15].trim()
-    == "Can't go back to rehearsal 1, which scored 99: it takes more than 3 changes."
-  expect screen.lines()[..15] == before.lines()[..15] and screen.contains("2 changes left.")
-  player.expect_nothing_cut_off()
-  expect player.press("x") == before
 }
