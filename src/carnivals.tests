@@ -4,7 +4,8 @@ import ./parade { Parade, march }
 import ./school { Carnival, Group }
 import ./season
 import ./testing/orders {
-  drummers_last, drummers_second, lineup_named, order_a, order_b, perfect_river, two_gaps_order,
+  drummers_last, drummers_second, lineup_named, order_a, order_b, perfect_kite, perfect_river,
+  two_gaps_order,
 }
 
 test "a carnival has one set of drummers, and no two groups with the same name" {
@@ -51,11 +52,7 @@ const solutions: List<(Text, Size)> = [
       + "Candle Bearers, Neon Swarm, Spark Dancers, Rising Sun, Shining City",
     0,
   ),
-  (
-    "Kite Makers, Washerwomen, Weathervanes, Drummers, Dandelions, "
-      + "Windmill, Storm Clouds, Runaway Kite, Lost Umbrellas",
-    3,
-  ),
+  (perfect_kite, 3),
 ]
 
 test "every carnival has a perfect order, and starts far from it" {

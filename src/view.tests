@@ -1,5 +1,6 @@
 // What holds on every screen. The tests of each screen are in screens/.
-import ./testing/player { Player, enter }
+import ./testing/orders { order_a }
+import ./testing/player { Player, down, enter, escape, player_after }
 
 test "a window that's too small says so, and q still quits" {
   var player = Player.new(each((79, 24), (80, 23)))
@@ -28,4 +29,18 @@ test "holding Enter down spends no rehearsal" {
   var player = Player.new()
   _ = player.press(enter + "g" + enter.repeat(20))
   expect player.app.plays[0].season.outings.size == 1
+}
+
+test "a carried group and the bay's choice outlast the help and the menu" {
+  var player = player_after(0, order_a, [(0, 85)])
+  before = player.screen()
+  (opening, sign) = each((enter, "↕"), ("b", "let 1 by"))
+  busy = player.press(opening + down)
+  expect busy.contains(sign)
+  for away in ["?", "m"] {
+    expect player.press(away) != busy
+    expect player.press(enter) == busy
+  }
+
+  expect player.press(escape) == before and before.contains("3 changes left.")
 }

@@ -1,6 +1,9 @@
 // Choosing how many groups the drummers let by, with b in the lineup.
-import /src/testing/orders { drummers_second }
+import /src/carnivals
+import /src/testing/orders { drummers_second, perfect_kite }
 import /src/testing/player { Player, down, enter, escape, line_with, player_with, squeezed }
+
+const nobody_behind = "Nobody is behind the drummers, so they can't let anyone by."
 
 test "while a number is being chosen, the Drums column is for the order after rejoining" {
   var player = player_with(0, drummers_second)
@@ -32,15 +35,14 @@ test "the choice goes round from all the groups behind the drummers to none" {
 test "with nobody behind the drummers, b only says so, until the next key" {
   var player = Player.new()
   before = player.press(enter)
-  notice = "Nobody is behind the drummers, so they can't let anyone by."
   refused = player.press("b")
   lines = refused.lines()
-  expect lines[13].trim() == notice
+  expect lines[13].trim() == nobody_behind
   expect lines[..13] == before.lines()[..13] and lines[14..] == before.lines()[14..]
-  expect player.press("b").contains(notice)
+  expect player.press("b").contains(nobody_behind)
 
   moved = player.press(down)
-  expect not moved.contains(notice) and line_with(moved, "▸").contains("Raindrops")
+  expect not moved.contains(nobody_behind) and line_with(moved, "▸").contains("Raindrops")
 }
 
 test "numbers and moves share the three changes, and undo restores both" {
@@ -65,4 +67,33 @@ test "numbers and moves share the three changes, and undo restores both" {
   spent = player.screen()
   expect spent.contains("No changes left") and player.let_by() == 4
   expect player.press("b") == spent
+}
+
+test "b says that nobody is behind even with no changes left, and leaves the advice in view" {
+  var player = Player.new()
+  _ = player.press(enter)
+  player.parade_for(54)
+  for name in ["Raindrops", "Coral Queens", "Raindrops"] { player.move(name, 0) }
+  refused = player.press("b")
+  expect refused.contains("No changes left.")
+  expect refused.lines()[13].trim() == nobody_behind
+  expect refused.lines()[15].trim() == carnivals.all[0].advice
+
+  undone = player.press("u")
+  expect undone.lines()[13].trim().starts_with("Bay at 10 m:") and undone.contains("1 change left.")
+}
+
+test "the bay wins back what the fifth carnival's tail lost last time" {
+  var player = player_with(4, perfect_kite)
+  expect squeezed(player.go_out()).contains("90 points in 16:25")
+  screen = player.press(enter)
+  column = line_with(screen, "Lost last time").cut_text("Lost").0.char_count()
+  losses = screen.lines()[3..12].map(line => {
+    squeezed(line.pad_end(column).char_list()[column..].map(char => "{char}").join(""))
+  })
+
+  expect losses == ["", "", "", "", "", "", "tired -2", "", "gap -4 tired -4"]
+
+  _ = player.accept(3)
+  expect squeezed(player.go_out()).contains("100 points in 16:59")
 }

@@ -150,3 +150,38 @@ test "r says so if the best order is more than three changes away, and keeps my 
   player.expect_nothing_cut_off()
   expect player.press("x") == before
 }
+
+test "an order that's out of reach for its number comes back once its lineup has paraded again" {
+  var player = player_after(0, order_a, [(1, 99)])
+  for (name, to) in [("Drummers", 5), ("Raindrops", 5), ("Paddle Steamer", 4)] {
+    player.move(name, to)
+  }
+
+  player.parade_for(70)
+  refused = player.press("r")
+  expect refused.contains(
+    "Can't go back to rehearsal 1, which scored 99: it takes more than 3 changes."
+  )
+  expect refused.contains("3 changes left.")
+
+  for (name, to) in [("Raindrops", 0), ("Paddle Steamer", 1), ("Drummers", 3)] {
+    player.move(name, to)
+  }
+
+  expect_order(player.screen(), order_a, 0, "No changes left.")
+  player.parade_for(85)
+  expect_order(player.press("r"), order_a, 1, "2 changes left.")
+  card = player.go_out()
+  expect card.contains("Carnival night") and card.contains("99 points")
+}
+
+test "in a new year r discards my changes for good, and the first rehearsal forgets last year" {
+  var player = player_after(0, order_a, List.filled(4, (1, 99)))
+  player.move("Coral Queens", 0)
+  expect_order(player.press("ru"), order_a, 1, "Move as many groups as you like.")
+
+  player.move("Drummers", 4)
+  player.parade_for(88)
+  expect player.press("r").contains("Back to rehearsal 1, which scored 88.")
+  expect line_with(player.press("m"), "The River").trim().ends_with("best 99 ★")
+}

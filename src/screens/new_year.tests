@@ -2,7 +2,7 @@
 import /src/carnivals
 import /src/testing/orders { order_a, perfect_river }
 import /src/testing/player {
-  down, enter, line_with, player_on_carnival_night, player_with, right, up,
+  down, enter, line_with, player_after, player_on_carnival_night, player_with, right, squeezed, up,
 }
 
 test "carnival night ranks the school, and then another year begins" {
@@ -79,4 +79,15 @@ test "the number is kept into a new year, and a replay uses the one that paraded
   expect replay.lines()[15].contains("♫♫♫♫♫")
 
   expect player.press("m{down}{enter}").contains("Bay at 80 m: the drummers let 0 by")
+}
+
+test "carnival night may score below zero, with pages of marks, and still be the best" {
+  order = "First Firefly, Drummers, Flag Couple, Shadow Troupe, Rising Sun, Spark Dancers, "
+    + "Shining City, Old Guard, Neon Swarm, Candle Bearers"
+  var player = player_after(3, order, List.filled(3, (0, -37)))
+  card = squeezed(player.go_out())
+  expect card.contains("-37 points in 16:22") and card.contains("Last place.")
+  expect card.contains("(1 to 9 of 25 marks)")
+  expect player.press(up).contains("(19 to 25 of 25 marks)")
+  expect line_with(player.press("m"), "The Firefly").trim().ends_with("best -37")
 }

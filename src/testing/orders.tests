@@ -24,6 +24,10 @@ pub const order_b = "Flag Couple, Full Moon, Drummers, Lamplighters, Fruit Selle
 pub const two_gaps_order = "Lamplighters, Full Moon, Fruit Sellers, Drummers, Alley Cats, "
   + "Great Rooster, Sleepwalkers, Flag Couple"
 
+// In the fifth carnival. It's perfect with 3.
+pub const perfect_kite = "Kite Makers, Washerwomen, Weathervanes, Drummers, Dandelions, Windmill, "
+  + "Storm Clouds, Runaway Kite, Lost Umbrellas"
+
 // The order has to name each of the carnival's groups once.
 pub fn lineup_named(carnival: Carnival, order: Str) -> List<Group> {
   names = order.split_text(", ").map(name => copy name)
