@@ -1,12 +1,13 @@
 import random
-import ./judging { clock, score_parade }
+import ./judging { score_parade }
 import ./parade { Parade, march }
 import ./school { Carnival, Group }
 import ./season
 import ./testing/orders {
-  drummers_last, drummers_second, lineup_named, order_a, order_b, perfect_kite, perfect_river,
+  drummers_last, drummers_second, order_a, order_b, parade_of, perfect_kite, perfect_river,
   two_gaps_order,
 }
+import ./testing/reports { report_of }
 
 test "a carnival has one set of drummers, and no two groups with the same name" {
   groups = all[each(0..all.size)].groups
@@ -136,16 +137,11 @@ test "the fifth carnival has at least ten ways to win, and every one uses the ba
   expect wins >= 10
 }
 
-fn parade_of(carnival: Carnival, order: Str, let_by: Size = 0) -> Parade {
-  march(lineup_named(carnival, order), carnival.avenue, let_by)
-}
-
 test "one chapter back is enough to lose" {
   order = "Raindrops, Coral Queens, Whirlpool, Paddle Steamer, Drummers, Leaping Fish"
-  card = score_parade(parade_of(all[0], order))
-  expect card.marks.map(mark => "{clock(mark.second)} -{mark.points} {mark.reason()}")
-    == ["1:10 -6 The story runs backward: Coral Queens, then Whirlpool"]
-  expect card.score() == 94 and season.standings(card.score())[1].is_ours
+  expect report_of(parade_of(all[0], order))
+    == ["ends 10:47, scores 94", "1:10 -6 The story runs backward: Coral Queens, then Whirlpool"]
+  expect season.standings(94)[1].is_ours
 }
 
 test "the second carnival opens with two steps back, of two chapters each" {
@@ -154,57 +150,43 @@ test "the second carnival opens with two steps back, of two chapters each" {
   expect card.score() == 52
 }
 
-// When the parade ends, what each mark is for and costs, and the score.
-fn summary_of(carnival: Carnival, order: Str) -> Text {
-  parade = parade_of(carnival, order)
-  card = score_parade(parade)
-  losses = card.marks.map(mark => match mark.fault {
-    :gap(_) => "gap -{mark.points}"
-    :flat(_, group) => "{group} tired -{mark.points}"
-    :story(_, _) => "story -{mark.points}"
-    :late(_) => "{mark.reason()} -{mark.points}"
-  })
-
-  "{clock(parade.duration())}, {losses.sorted().join(", ")}, scores {card.score()}"
-}
-
 test "ten seconds late is enough to lose, and the eleventh costs another point" {
-  expect summary_of(all[0], drummers_last)
-    == "11:10, The parade ran 0:10 over its time -6, scores 94"
+  expect report_of(parade_of(all[0], drummers_last))
+    == ["ends 11:10, scores 94", "11:10 -6 The parade ran 0:10 over its time"]
 
   eleven = "Raindrops, Leaping Fish, Whirlpool, Paddle Steamer, Coral Queens, Drummers"
-  expect summary_of(all[0], eleven)
-    == "11:11, Leaping Fish tired -2, The parade ran 0:11 over its time -7, scores 91"
+  expect report_of(parade_of(all[0], eleven)) == [
+    "ends 11:11, scores 91",
+    "6:00 -2 Seu Otávio saw Leaping Fish go by looking tired",
+    "11:11 -7 The parade ran 0:11 over its time",
+  ]
 }
 
 test "finishing exactly on the limit isn't late, and a second more is" {
   on_time = "Paddle Steamer, Drummers, Raindrops, Leaping Fish, Coral Queens, Whirlpool"
-  expect summary_of(all[0], on_time) == "11:00, story -6, story -6, scores 88"
+  expect report_of(parade_of(all[0], on_time)) == [
+    "ends 11:00, scores 88",
+    "1:40 -6 The story runs backward: Paddle Steamer, then Raindrops",
+    "3:14 -6 The story runs backward: Coral Queens, then Whirlpool",
+  ]
 
   late = "Paddle Steamer, Raindrops, Drummers, Leaping Fish, Whirlpool, Coral Queens"
-  expect summary_of(all[0], late)
-    == "11:01, The parade ran 0:01 over its time -6, gap -1, story -6, scores 87"
+  expect report_of(parade_of(all[0], late)) == [
+    "ends 11:01, scores 87",
+    "0:56 -6 The story runs backward: Paddle Steamer, then Raindrops",
+    "8:30 -1 Seu Otávio saw 11 m between Leaping Fish and Whirlpool",
+    "11:01 -6 The parade ran 0:01 over its time",
+  ]
 }
 
 test "a flawless parade that's 49 seconds late is only second, on a tie" {
   order = "Flag Couple, Leaf Cutters, Pumpkin Porters, Pepper Jugglers, Drummers, Bean Pot, "
     + "Little Cooks, Sugar Aunts, Royal Anthill"
-  expect summary_of(all[2], order) == "16:19, The parade ran 0:49 over its time -10, scores 90"
+  expect report_of(parade_of(all[2], order))
+    == ["ends 16:19, scores 90", "16:19 -10 The parade ran 0:49 over its time"]
 
   league = season.standings(90)
   expect league[1].is_ours and league[2].school == "Mocidade do Cais Velho"
-}
-
-// When the drummers are in the bay and when the parade ends, each mark, and the score.
-fn report_of(carnival: Carnival, order: Str, let_by: Size) -> List<Text> {
-  parade = parade_of(carnival, order, let_by)
-  drummers = school.drummers_place(parade.lineup) else panic("no drummers")
-  card = score_parade(parade)
-  pulls_in = parade.seconds.find_where(column => column.is_in_bay(drummers)) else panic("no stay")
-  rejoins = pulls_in + parade.seconds.count(column => column.is_in_bay(drummers))
-  times = "bay {clock(pulls_in)} to {clock(rejoins)}, ends {clock(parade.duration())}"
-  ["{times}, scores {card.score()}"]
-    + card.marks.map(mark => "{clock(mark.second)} -{mark.points} {mark.reason()}")
 }
 
 fn finishing_order(parade: Parade) -> Text {
@@ -218,18 +200,20 @@ fn finishing_order(parade: Parade) -> Text {
 
 test "letting one group by turns 85 into a win" {
   expect score_parade(parade_of(all[0], order_a)).score() == 85
-  expect report_of(all[0], order_a, 1) == [
+
+  parade = parade_of(all[0], order_a, 1)
+  expect report_of(parade) == [
     "bay 2:35 to 3:14, ends 10:34, scores 99",
     "2:51 -1 Dona Célia saw 12 m between Paddle Steamer and Leaping Fish",
   ]
-  expect finishing_order(parade_of(all[0], order_a, 1))
-    .ends_with("Whirlpool, Drummers, Coral Queens")
+  expect finishing_order(parade).ends_with("Whirlpool, Drummers, Coral Queens")
 }
 
 test "the hole that the drummers leave is a gap between the groups on either side" {
-  report = report_of(all[0], drummers_second, 3)
-  expect report[0].ends_with("ends 10:26, scores 92")
-  expect report[1..] == ["2:05 -8 Dona Célia saw 19 m between Raindrops and Paddle Steamer"]
+  expect report_of(parade_of(all[0], drummers_second, 3)) == [
+    "bay 1:22 to 3:04, ends 10:26, scores 92",
+    "2:05 -8 Dona Célia saw 19 m between Raindrops and Paddle Steamer",
+  ]
 }
 
 test "leading drummers hand over the lead, and then nobody is tired" {
@@ -238,33 +222,33 @@ test "leading drummers hand over the lead, and then nobody is tired" {
   without = score_parade(parade_of(all[1], order))
   expect without.score() == 85 and without.marks.count(mark => mark.fault is :flat(_, _)) == 6
 
-  report = report_of(all[1], order, 2)
-  expect report.size == 2 and report[0] == "bay 3:16 to 5:10, ends 14:40, scores 99"
-  expect report[1].ends_with("-1 Dona Iara saw 11 m between Fruit Sellers and Alley Cats")
-  for second, column in parade_of(all[1], order, 2).seconds {
+  parade = parade_of(all[1], order, 2)
+  expect report_of(parade) == [
+    "bay 3:16 to 5:10, ends 14:40, scores 99",
+    "11:14 -1 Dona Iara saw 11 m between Fruit Sellers and Alley Cats",
+  ]
+  for second, column in parade.seconds {
     expect (column.ahead_of(1) is none) == (second >= 3 * 60 + 16)
   }
 }
 
 test "one judge may mark two gaps ahead of one group" {
-  card = score_parade(parade_of(all[1], two_gaps_order, 1))
-  expect card.score() == 75
-  expect card.marks.map(mark => "-{mark.points} {mark.reason()}") == [
-    "-3 Dona Célia saw 14 m between Drummers and Alley Cats",
-    "-10 Dona Célia saw 37 m between Fruit Sellers and Alley Cats",
-    "-5 Seu Otávio saw 16 m between Full Moon and Fruit Sellers",
-    "-7 The parade ran 0:19 over its time",
+  expect report_of(parade_of(all[1], two_gaps_order, 1)) == [
+    "bay 5:14 to 6:07, ends 15:34, scores 75",
+    "5:12 -3 Dona Célia saw 14 m between Drummers and Alley Cats",
+    "5:14 -10 Dona Célia saw 37 m between Fruit Sellers and Alley Cats",
+    "5:40 -5 Seu Otávio saw 16 m between Full Moon and Fruit Sellers",
+    "15:34 -7 The parade ran 0:19 over its time",
   ]
 }
 
 test "drummers who let everyone by finish last, and can make the parade late" {
-  expect summary_of(all[1], order_b) == "14:37, , scores 100"
-  expect report_of(all[1], order_b, 1)[0].ends_with("ends 14:45, scores 100")
+  expect report_of(parade_of(all[1], order_b)) == ["ends 14:37, scores 100"]
+  expect report_of(parade_of(all[1], order_b, 1)) == ["bay 4:39 to 5:29, ends 14:45, scores 100"]
 
-  report = report_of(all[1], order_b, 5)
-  expect report[0].ends_with("ends 15:45, scores 92")
-  expect report[1..] == ["15:45 -8 The parade ran 0:30 over its time"]
   parade = parade_of(all[1], order_b, 5)
+  expect report_of(parade)
+    == ["bay 4:39 to 8:03, ends 15:45, scores 92", "15:45 -8 The parade ran 0:30 over its time"]
   expect finishing_order(parade).ends_with("Drummers")
   expect parade.lineup[score_parade(parade).marks[0].place].name == "Drummers"
 }

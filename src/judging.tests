@@ -1,13 +1,11 @@
 import ./parade { march }
+import ./testing/reports { marks_of }
 import ./testing/samples {
   Plan, Sketches, avenue, avenue_of_two_judges, drummers, float, lineup_of, performers, wing,
 }
 import ./school { Avenue, Group }
 
-// Each mark as its points and its reason.
-fn marks_for(lineup: [Group], on: Avenue) -> List<Text> {
-  score_parade(march(lineup, on)).marks.map(mark => "{mark.points} {mark.reason()}")
-}
+fn marks_for(lineup: [Group], on: Avenue) -> List<Text> { marks_of(march(lineup, on)) }
 
 test "an unbroken parade is perfect" {
   card = score_parade(march([wing("A"), float("B")], avenue()))
@@ -16,17 +14,19 @@ test "an unbroken parade is perfect" {
 
 test "each judge who sees a gap names its groups, and takes a point for each meter too many" {
   lineup = [float("Boat"), performers("Couple", 15)]
-  expect marks_for(lineup, avenue_of_two_judges())
-    == ["2 Ana saw 12 m between Boat and Couple", "4 Beto saw 12 m between Boat and Couple"]
+  expect marks_for(lineup, avenue_of_two_judges()) == [
+    "2:38 -2 Ana saw 12 m between Boat and Couple",
+    "4:29 -4 Beto saw 12 m between Boat and Couple",
+  ]
   expect score_parade(march(lineup, avenue_of_two_judges())).score() == 94
 }
 
 test "a gap at a judge's limit is free, and no gap costs more than ten points" {
   expect marks_for([float("A"), performers("B", 12)], avenue()).is_empty()
   expect marks_for([float("A"), performers("B", 13)], avenue())
-    == ["1 Ana saw 11 m between A and B"]
+    == ["2:36 -1 Ana saw 11 m between A and B"]
   expect marks_for([float("A"), performers("B", 60)], avenue())
-    == ["10 Ana saw 36 m between A and B"]
+    == ["3:22 -10 Ana saw 36 m between A and B"]
 }
 
 test "a gap that opens where no judge can see it is free" {
@@ -86,14 +86,14 @@ test "with the bay, gaps are between those who are neighbors on the avenue then"
 
 test "drummers in the bay don't fill the gap beside them, and aren't named in it" {
   lineup = [float("A"), drummers(), float("B")]
-  card = score_parade(march(lineup, Avenue { ..avenue(), bay_start: 4000 }, let_by: 1))
-  expect card.marks.map(mark => mark.reason()) == ["Ana saw 26 m between A and B"]
+  parade = march(lineup, Avenue { ..avenue(), bay_start: 4000 }, let_by: 1)
+  expect marks_of(parade) == ["2:29 -10 Ana saw 26 m between A and B"]
 }
 
 test "each judge marks dancers who have run out of energy by then" {
   lineup = [drummers(), float("A"), float("B"), float("C"), float("D"), wing("Tail", :heavy)]
   expect marks_for(lineup, avenue_of_two_judges()).filter(mark => mark.contains("tired"))
-    == ["2 Beto saw Tail go by looking tired"]
+    == ["7:11 -2 Beto saw Tail go by looking tired"]
 }
 
 test "the story may repeat a chapter, and have other groups between its chapters" {
@@ -103,7 +103,7 @@ test "the story may repeat a chapter, and have other groups between its chapters
 
 test "the story loses six points for each chapter that it goes back" {
   lineup = [wing("C", chapter: 3), float("X"), wing("A", chapter: 1), wing("B", chapter: 2)]
-  expect marks_for(lineup, avenue()) == ["12 The story runs backward: C, then A"]
+  expect marks_for(lineup, avenue()) == ["1:22 -12 The story runs backward: C, then A"]
 }
 
 test "the story is unmarked only if its chapters are in sequence" (sketches: Sketches) {
@@ -119,11 +119,11 @@ fn marks_with_limit(time_limit: Size) -> List<Text> {
 
 test "a late parade loses five points, plus one for each ten seconds or part of them" {
   expect marks_with_limit(300).is_empty()
-  expect marks_with_limit(299) == ["6 The parade ran 0:01 over its time"]
-  expect marks_with_limit(290) == ["6 The parade ran 0:10 over its time"]
-  expect marks_with_limit(289) == ["7 The parade ran 0:11 over its time"]
-  expect marks_with_limit(280) == ["7 The parade ran 0:20 over its time"]
-  expect marks_with_limit(239) == ["12 The parade ran 1:01 over its time"]
+  expect marks_with_limit(299) == ["5:00 -6 The parade ran 0:01 over its time"]
+  expect marks_with_limit(290) == ["5:00 -6 The parade ran 0:10 over its time"]
+  expect marks_with_limit(289) == ["5:00 -7 The parade ran 0:11 over its time"]
+  expect marks_with_limit(280) == ["5:00 -7 The parade ran 0:20 over its time"]
+  expect marks_with_limit(239) == ["5:00 -12 The parade ran 1:01 over its time"]
 }
 
 test "every mark costs something, at a moment that can be replayed" (sketches: Sketches) {

@@ -4,6 +4,7 @@ import /src/judging { clock, score_parade }
 import /src/parade { Parade, march }
 import /src/school { Carnival, Group }
 import /src/testing/player { Player, down, enter, escape, line_with, quit_question, squeezed, up }
+import /src/testing/reports { mark_line }
 import /src/testing/samples { fewest_by_hand }
 
 // Every carnival has at least six groups.
@@ -76,7 +77,7 @@ fn Model.expect_scorecard(self, screen: Str, chosen: Size = 0) {
 
   // The first page has room for nine marks, even on carnival night.
   for mark in if chosen == 0 { marks.first_items(9) } else { marks[chosen..chosen + 1] } {
-    expect lines.has("{clock(mark.second)} -{mark.points} {mark.reason()}")
+    expect lines.has(mark_line(mark))
   }
 }
 

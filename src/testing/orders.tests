@@ -1,4 +1,5 @@
 // The orders that several tests use. Each is written as its groups' names, from first to last.
+import /src/parade { Parade, march }
 import /src/school { Carnival, Group }
 
 // One of the first carnival's perfect orders, with 0.
@@ -33,4 +34,8 @@ pub fn lineup_named(carnival: Carnival, order: Str) -> List<Group> {
   names = order.split_text(", ").map(name => copy name)
   expect names.sorted() == carnival.groups.map(group => group.name).sorted()
   names.flat_map(name => carnival.groups.filter(group => group.name == name))
+}
+
+pub fn parade_of(carnival: Carnival, order: Str, let_by: Size = 0) -> Parade {
+  march(lineup_named(carnival, order), carnival.avenue, let_by)
 }
