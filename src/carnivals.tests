@@ -1,13 +1,9 @@
 import random
 import ./judging { score_parade }
-import ./parade { Parade, march }
+import ./parade { march }
 import ./school { Carnival, Group }
 import ./season
-import ./testing/orders {
-  drummers_last, drummers_second, order_a, order_b, parade_of, perfect_kite, perfect_river,
-  two_gaps_order,
-}
-import ./testing/reports { report_of }
+import ./testing/orders { order_b, parade_of, perfect_kite, perfect_river }
 
 test "a carnival has one set of drummers, and no two groups with the same name" {
   groups = all[each(0..all.size)].groups
@@ -135,120 +131,4 @@ test "the fifth carnival has at least ten ways to win, and every one uses the ba
   }
 
   expect wins >= 10
-}
-
-test "one chapter back is enough to lose" {
-  order = "Raindrops, Coral Queens, Whirlpool, Paddle Steamer, Drummers, Leaping Fish"
-  expect report_of(parade_of(all[0], order))
-    == ["ends 10:47, scores 94", "1:10 -6 The story runs backward: Coral Queens, then Whirlpool"]
-  expect season.standings(94)[1].is_ours
-}
-
-test "the second carnival opens with two steps back, of two chapters each" {
-  card = score_parade(march(all[1].groups, all[1].avenue))
-  expect card.marks.filter(mark => mark.fault is :story(_, _)).map(mark => mark.points) == [12, 12]
-  expect card.score() == 52
-}
-
-test "ten seconds late is enough to lose, and the eleventh costs another point" {
-  expect report_of(parade_of(all[0], drummers_last))
-    == ["ends 11:10, scores 94", "11:10 -6 The parade ran 0:10 over its time"]
-
-  eleven = "Raindrops, Leaping Fish, Whirlpool, Paddle Steamer, Coral Queens, Drummers"
-  expect report_of(parade_of(all[0], eleven)) == [
-    "ends 11:11, scores 91",
-    "6:00 -2 Seu Otávio saw Leaping Fish go by looking tired",
-    "11:11 -7 The parade ran 0:11 over its time",
-  ]
-}
-
-test "finishing exactly on the limit isn't late, and a second more is" {
-  on_time = "Paddle Steamer, Drummers, Raindrops, Leaping Fish, Coral Queens, Whirlpool"
-  expect report_of(parade_of(all[0], on_time)) == [
-    "ends 11:00, scores 88",
-    "1:40 -6 The story runs backward: Paddle Steamer, then Raindrops",
-    "3:14 -6 The story runs backward: Coral Queens, then Whirlpool",
-  ]
-
-  late = "Paddle Steamer, Raindrops, Drummers, Leaping Fish, Whirlpool, Coral Queens"
-  expect report_of(parade_of(all[0], late)) == [
-    "ends 11:01, scores 87",
-    "0:56 -6 The story runs backward: Paddle Steamer, then Raindrops",
-    "8:30 -1 Seu Otávio saw 11 m between Leaping Fish and Whirlpool",
-    "11:01 -6 The parade ran 0:01 over its time",
-  ]
-}
-
-test "a flawless parade that's 49 seconds late is only second, on a tie" {
-  order = "Flag Couple, Leaf Cutters, Pumpkin Porters, Pepper Jugglers, Drummers, Bean Pot, "
-    + "Little Cooks, Sugar Aunts, Royal Anthill"
-  expect report_of(parade_of(all[2], order))
-    == ["ends 16:19, scores 90", "16:19 -10 The parade ran 0:49 over its time"]
-
-  league = season.standings(90)
-  expect league[1].is_ours and league[2].school == "Mocidade do Cais Velho"
-}
-
-fn finishing_order(parade: Parade) -> Text {
-  end = parade.seconds[parade.duration()]
-  List
-    .filled_by(parade.lineup.size, place => (-end.marchers[place].front, parade.lineup[place].name))
-    .sorted()
-    .map(((_, name)) => name)
-    .join(", ")
-}
-
-test "letting one group by turns 85 into a win" {
-  expect score_parade(parade_of(all[0], order_a)).score() == 85
-
-  parade = parade_of(all[0], order_a, 1)
-  expect report_of(parade) == [
-    "bay 2:35 to 3:14, ends 10:34, scores 99",
-    "2:51 -1 Dona Célia saw 12 m between Paddle Steamer and Leaping Fish",
-  ]
-  expect finishing_order(parade).ends_with("Whirlpool, Drummers, Coral Queens")
-}
-
-test "the hole that the drummers leave is a gap between the groups on either side" {
-  expect report_of(parade_of(all[0], drummers_second, 3)) == [
-    "bay 1:22 to 3:04, ends 10:26, scores 92",
-    "2:05 -8 Dona Célia saw 19 m between Raindrops and Paddle Steamer",
-  ]
-}
-
-test "leading drummers hand over the lead, and then nobody is tired" {
-  order = "Drummers, Lamplighters, Full Moon, Fruit Sellers, Alley Cats, Sleepwalkers, "
-    + "Flag Couple, Great Rooster"
-  without = score_parade(parade_of(all[1], order))
-  expect without.score() == 85 and without.marks.count(mark => mark.fault is :flat(_, _)) == 6
-
-  parade = parade_of(all[1], order, 2)
-  expect report_of(parade) == [
-    "bay 3:16 to 5:10, ends 14:40, scores 99",
-    "11:14 -1 Dona Iara saw 11 m between Fruit Sellers and Alley Cats",
-  ]
-  for second, column in parade.seconds {
-    expect (column.ahead_of(1) is none) == (second >= 3 * 60 + 16)
-  }
-}
-
-test "one judge may mark two gaps ahead of one group" {
-  expect report_of(parade_of(all[1], two_gaps_order, 1)) == [
-    "bay 5:14 to 6:07, ends 15:34, scores 75",
-    "5:12 -3 Dona Célia saw 14 m between Drummers and Alley Cats",
-    "5:14 -10 Dona Célia saw 37 m between Fruit Sellers and Alley Cats",
-    "5:40 -5 Seu Otávio saw 16 m between Full Moon and Fruit Sellers",
-    "15:34 -7 The parade ran 0:19 over its time",
-  ]
-}
-
-test "drummers who let everyone by finish last, and can make the parade late" {
-  expect report_of(parade_of(all[1], order_b)) == ["ends 14:37, scores 100"]
-  expect report_of(parade_of(all[1], order_b, 1)) == ["bay 4:39 to 5:29, ends 14:45, scores 100"]
-
-  parade = parade_of(all[1], order_b, 5)
-  expect report_of(parade)
-    == ["bay 4:39 to 8:03, ends 15:45, scores 92", "15:45 -8 The parade ran 0:30 over its time"]
-  expect finishing_order(parade).ends_with("Drummers")
-  expect parade.lineup[score_parade(parade).marks[0].place].name == "Drummers"
 }

@@ -1,5 +1,8 @@
+import ./carnivals
 import ./parade { march }
-import ./testing/reports { marks_of }
+import ./season
+import ./testing/orders { drummers_last, parade_of }
+import ./testing/reports { marks_of, report_of }
 import ./testing/samples {
   Plan, Sketches, avenue, avenue_of_two_judges, drummers, float, lineup_of, performers, wing,
 }
@@ -112,6 +115,19 @@ test "the story is unmarked only if its chapters are in sequence" (sketches: Ske
   expect is_marked == not lineup.filter_map(group => group.chapter).is_sorted()
 }
 
+test "one chapter back is enough to lose" {
+  order = "Raindrops, Coral Queens, Whirlpool, Paddle Steamer, Drummers, Leaping Fish"
+  expect report_of(parade_of(carnivals.all[0], order))
+    == ["ends 10:47, scores 94", "1:10 -6 The story runs backward: Coral Queens, then Whirlpool"]
+  expect season.standings(94)[1].is_ours
+}
+
+test "the second carnival opens with two steps back, of two chapters each" {
+  card = score_parade(march(carnivals.all[1].groups, carnivals.all[1].avenue))
+  expect card.marks.filter(mark => mark.fault is :story(_, _)).map(mark => mark.points) == [12, 12]
+  expect card.score() == 52
+}
+
 // This parade takes 300 seconds.
 fn marks_with_limit(time_limit: Size) -> List<Text> {
   marks_for([wing("A")], Avenue { ..avenue(), time_limit })
@@ -124,6 +140,45 @@ test "a late parade loses five points, plus one for each ten seconds or part of 
   expect marks_with_limit(289) == ["5:00 -7 The parade ran 0:11 over its time"]
   expect marks_with_limit(280) == ["5:00 -7 The parade ran 0:20 over its time"]
   expect marks_with_limit(239) == ["5:00 -12 The parade ran 1:01 over its time"]
+}
+
+test "ten seconds late is enough to lose, and the eleventh costs another point" {
+  expect report_of(parade_of(carnivals.all[0], drummers_last))
+    == ["ends 11:10, scores 94", "11:10 -6 The parade ran 0:10 over its time"]
+
+  eleven = "Raindrops, Leaping Fish, Whirlpool, Paddle Steamer, Coral Queens, Drummers"
+  expect report_of(parade_of(carnivals.all[0], eleven)) == [
+    "ends 11:11, scores 91",
+    "6:00 -2 Seu Otávio saw Leaping Fish go by looking tired",
+    "11:11 -7 The parade ran 0:11 over its time",
+  ]
+}
+
+test "finishing exactly on the limit isn't late, and a second more is" {
+  on_time = "Paddle Steamer, Drummers, Raindrops, Leaping Fish, Coral Queens, Whirlpool"
+  expect report_of(parade_of(carnivals.all[0], on_time)) == [
+    "ends 11:00, scores 88",
+    "1:40 -6 The story runs backward: Paddle Steamer, then Raindrops",
+    "3:14 -6 The story runs backward: Coral Queens, then Whirlpool",
+  ]
+
+  late = "Paddle Steamer, Raindrops, Drummers, Leaping Fish, Whirlpool, Coral Queens"
+  expect report_of(parade_of(carnivals.all[0], late)) == [
+    "ends 11:01, scores 87",
+    "0:56 -6 The story runs backward: Paddle Steamer, then Raindrops",
+    "8:30 -1 Seu Otávio saw 11 m between Leaping Fish and Whirlpool",
+    "11:01 -6 The parade ran 0:01 over its time",
+  ]
+}
+
+test "a flawless parade that's 49 seconds late is only second, on a tie" {
+  order = "Flag Couple, Leaf Cutters, Pumpkin Porters, Pepper Jugglers, Drummers, Bean Pot, "
+    + "Little Cooks, Sugar Aunts, Royal Anthill"
+  expect report_of(parade_of(carnivals.all[2], order))
+    == ["ends 16:19, scores 90", "16:19 -10 The parade ran 0:49 over its time"]
+
+  league = season.standings(90)
+  expect league[1].is_ours and league[2].school == "Mocidade do Cais Velho"
 }
 
 test "every mark costs something, at a moment that can be replayed" (sketches: Sketches) {

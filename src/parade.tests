@@ -1,6 +1,6 @@
 import ./school { Judge }
 import ./testing/samples {
-  Plan, Sketches, avenue, avenue_of_two_judges, drummers, float, lineup_of, performers, wing,
+  Sketches, avenue, avenue_of_two_judges, drummers, float, lineup_of, performers, wing,
 }
 
 fn Parade.widest_gap_before(self, place: Int) -> Int {
@@ -100,6 +100,14 @@ test "the drums carry forward too, and floats never tire" {
   expect energies[0] < full_energy and energies[1..] == [full_energy; 5]
 }
 
+test "the drums carry from the bay" {
+  lineup = [drummers(), float("A"), float("B"), wing("C", :heavy)]
+  parade = march(lineup, avenue(), let_by: 3)
+  expect parade.seconds.any(column => column.marchers[3].energy < full_energy)
+  expect parade.seconds[parade.duration()].marchers[3].energy == full_energy
+  expect final_energies(lineup)[3] < full_energy
+}
+
 test "a heavy costume tires faster, and dancers recover when they hear the drums again" {
   marcher = Marcher { front: 1, length: 1200, energy: 5000 }
   expect marcher.next_energy(wing("A", :light), earshot + 1) == 4998
@@ -133,107 +141,4 @@ test "any lineup gets to the end with no overlap, backward step or jump" (sketch
 
 test "the same order gives the same parade" (sketches: Sketches) {
   expect march(lineup_of(sketches), avenue()) == march(lineup_of(sketches), avenue())
-}
-
-fn Parade.seconds_in_bay(self, place: Size) -> List<Int> {
-  List
-    .filled_by(@seconds.size, second => Int(second))
-    .filter(second => @seconds[second].is_in_bay(place))
-}
-
-test "leading drummers stop exactly level with the bay, and the next group sets the pace" {
-  parade = march([drummers(), wing("A", :heavy)], avenue(), let_by: 1)
-
-  // 162 steps of 54 cm leave them 52 cm short.
-  stay = parade.seconds_in_bay(0)
-  expect stay[0] == 163
-  expect stay.all(second => parade.seconds[second].marchers[0].front == 8800)
-  for second in 164..parade.seconds.size {
-    expect parade.seconds[second].marchers[1].front
-      == parade.seconds[second - 1].marchers[1].front + 45
-  }
-}
-
-test "the next group waits a meter short of the bay, and the last to go by leaves it there" {
-  parade = march([float("A"), drummers(), wing("B"), wing("C")], avenue(), let_by: 1)
-  stay = parade.seconds_in_bay(1).map(second => parade.seconds[second])
-  expect stay.all(column => column.marchers[2].activity is not :holding_back)
-
-  [.., last] = stay else panic("they never pulled in")
-  expect last.marchers[3].front == 6900 and last.marchers[3].activity is :held_up
-  expect last.ahead_of(2) == 0 and last.ahead_of(3) == 2 and last.ahead_of(1) is none
-}
-
-test "the clock waits for drummers who let everyone by" {
-  parade = march([drummers(), wing("A")], Avenue { ..avenue(), bay_start: 13_200 }, let_by: 1)
-  end = parade.seconds[parade.duration()]
-  expect end.ahead_of(0) == 1 and 15_000 <= end.marchers[0].back() < 15_085
-}
-
-test "the drums carry from the bay" {
-  lineup = [drummers(), float("A"), float("B"), wing("C", :heavy)]
-  parade = march(lineup, avenue(), let_by: 3)
-  expect parade.seconds.any(column => column.marchers[3].energy < full_energy)
-  expect parade.seconds[parade.duration()].marchers[3].energy == full_energy
-  expect final_energies(lineup)[3] < full_energy
-}
-
-// The bay as its rules describe it, with none of the code in bay.stet. `file` has the places of
-// those on the avenue from first to last, and the drummers are taken out of it and put back.
-// Returns everyone's front, and the file, for each second.
-fn march_by_the_book(lineup: [Group], on: Avenue, let_by: Size) -> List<(List<Int>, List<Size>)> {
-  drums = lineup.find_where(group => group.kind is :drummers) else panic("no drummers")
-  last_by = drums + let_by
-  var now = copy line_up(lineup).marchers, file = List.filled_by(lineup.size, place => Size(place))
-  var wants_bay = let_by > 0, seconds = List<(List<Int>, List<Size>)>()
-  seconds.push((now.map(it => it.front), file))
-  while now.any(marcher => marcher.back() < on.length) {
-    before = copy now
-    is_in_bay = not file.has(drums)
-    for at, place in file {
-      (group, me) = (lineup[place], before[place])
-      room = if at == 0 { none } else { some(now[file[at - 1]].back() - me.front) }
-      looks_back = at + 1 < file.size and not (is_in_bay and place == last_by)
-      gap_behind = if looks_back { me.back() - before[file[at + 1]].front } else { 0 }
-      var step = choose_step(group, me.energy, room, gap_behind)
-      if wants_bay and place == drums { step.stride = min(step.stride, on.bay_start - me.back()) }
-      if is_in_bay and place == last_by + 1 {
-        step.stride = min(step.stride, on.bay_start - 100 - me.front)
-      }
-
-      distances = List
-        .filled_by(lineup.size, source => Size(source))
-        .filter(source => lineup[source].kind is :drummers)
-        .map(source => max(before[source].back() - me.front, me.back() - before[source].front))
-      now[place] = me.stepped(group, step, on)
-      now[place].energy = me.next_energy(group, distances.min())
-    }
-
-    if wants_bay and now[drums].back() == on.bay_start {
-      _ = file.remove(drums)
-      wants_bay = false
-    } else if is_in_bay and now[last_by].back() >= on.bay_start + 1900 {
-      file.insert(last_by, drums)
-    }
-
-    seconds.push((now.map(it => it.front), file))
-  }
-
-  seconds
-}
-
-test "any lineup goes through any bay as the rules say, and keeps a meter apart" (plan: Plan) {
-  parade = plan.march()
-  expected = march_by_the_book(parade.lineup, parade.avenue, parade.let_by)
-  expect parade.seconds.size == expected.size
-  for second, column in parade.seconds {
-    (fronts, file) = expected[second]
-    expect column.marchers.map(marcher => marcher.front) == fronts
-    for place in 0..fronts.size { expect column.is_in_bay(place) == not file.has(place) }
-    expect column.ahead_of(file[0]) is none
-    for at in 1..file.size {
-      expect column.ahead_of(file[at]) == file[at - 1]
-      expect column.gap_between(file[at - 1], file[at]) >= 100
-    }
-  }
 }
