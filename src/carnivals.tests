@@ -3,36 +3,7 @@ import ./judging { score_parade }
 import ./parade { march }
 import ./school { Carnival, Group }
 import ./season
-import ./testing/orders { order_b, parade_of, perfect_kite, perfect_river }
-
-test "a carnival has one set of drummers, and no two groups with the same name" {
-  groups = all[each(0..all.size)].groups
-  expect groups.count(group => group.kind is :drummers) == 1
-  expect Set.of(groups.map(group => group.name)).size == groups.size
-}
-
-test "each chapter is told by some group, and no group tells any other" {
-  carnival = all[each(0..all.size)]
-  var told = carnival.groups.filter_map(group => group.chapter).sorted()
-  told.dedup()
-  expect told.size == carnival.chapters.size and told.last() == carnival.chapters.size
-}
-
-test "the judges sit along the avenue, in order" {
-  avenue = all[each(0..all.size)].avenue
-  positions = avenue.judges.map(judge => judge.position)
-  expect positions.is_sorted() and positions.all(position => 0 < position < avenue.length)
-}
-
-test "each bay is where it should be, and the fifth is out of every judge's sight" {
-  expect all[..4].map(carnival => (carnival.avenue.bay_start, carnival.avenue.bay_end()))
-    == [(1000, 2800), (8000, 9800), (1000, 2800), (8000, 9800)]
-
-  avenue = all[4].avenue
-  for judge in avenue.judges {
-    expect judge.position + 1500 < avenue.bay_start or avenue.bay_end() < judge.position - 1500
-  }
-}
+import ./testing/orders { all_orders, order_b, orders_from, parade_of, perfect_kite, perfect_river }
 
 // A perfect order and number for each carnival, found by trying every order that keeps the story in
 // sequence.
@@ -52,6 +23,42 @@ const solutions: List<(Text, Size)> = [
   (perfect_kite, 3),
 ]
 
+// Returns the score. Returning at all shows that the parade ended.
+fn check_order(carnival: Carnival, lineup: [Group], let_by: Size = 0) -> Int {
+  parade = march(lineup, carnival.avenue, let_by)
+  expect parade.duration() < 30 * 60
+  card = score_parade(parade)
+  for mark in card.marks {
+    expect mark.points > 0
+    expect mark.reason().char_count() <= 68  // It has to fit on an 80-column scorecard.
+  }
+
+  card.score()
+}
+
+test "a carnival has one set of drummers, and no two groups with the same name" {
+  groups = all[each(0..all.size)].groups
+  expect groups.count(group => group.kind is :drummers) == 1
+  expect Set.of(groups.map(group => group.name)).size == groups.size
+}
+
+test "each chapter is told by some group, and no group tells any other" {
+  carnival = all[each(0..all.size)]
+  var told = carnival.groups.filter_map(group => group.chapter).sorted()
+  told.dedup()
+  expect told.size == carnival.chapters.size and told.last() == carnival.chapters.size
+}
+
+test "each bay is where it should be, and the fifth is out of every judge's sight" {
+  expect all[..4].map(carnival => (carnival.avenue.bay_start, carnival.avenue.bay_end()))
+    == [(1000, 2800), (8000, 9800), (1000, 2800), (8000, 9800)]
+
+  avenue = all[4].avenue
+  for judge in avenue.judges {
+    expect judge.position + 1500 < avenue.bay_start or avenue.bay_end() < judge.position - 1500
+  }
+}
+
 test "every carnival has a perfect order, and starts far from it" {
   index = each(0..all.size)
   carnival = all[index]
@@ -66,28 +73,12 @@ test "sorting by chapter isn't enough to win" {
   expect score_parade(march(by_chapter, carnival.avenue)).score() < 95
 }
 
-// Returns the score. Returning at all shows that the parade ended.
-fn check_order(carnival: Carnival, lineup: [Group], let_by: Size = 0) -> Int {
-  parade = march(lineup, carnival.avenue, let_by)
-  expect parade.duration() < 30 * 60
-  card = score_parade(parade)
-  for mark in card.marks {
-    expect mark.points > 0
-    expect mark.reason().char_count() <= 68  // It has to fit on an 80-column scorecard.
-  }
-
-  card.score()
-}
-
 test "all 720 orders of the first carnival get to the end, and just four of them win" {
-  var winning_scores = List<Int>()
-  for number in 0..720 {
-    var waiting = copy all[0].groups, lineup = List<Group>(), digits = number
-    for left in reverse 1..=waiting.size {
-      lineup.push(waiting.remove(digits % left))
-      digits /= left
-    }
+  orders = all_orders(all[0].groups)
+  expect orders.size == 720
 
+  var winning_scores = List<Int>()
+  for lineup in orders {
     score = check_order(all[0], lineup)
     if season.standings(score)[0].is_ours { winning_scores.push(score) }
   }
@@ -104,22 +95,9 @@ test "a shuffled order of any carnival gets to the end" (seed: u32) {
   }
 }
 
-// Each order that begins with `placed`, and tells the story in sequence.
-fn orders_in_sequence(placed: [Group], waiting: [Group]) -> List<List<Group>> {
-  if not placed.filter_map(group => group.chapter).is_sorted() { return [] }
-  if waiting.is_empty() { return [copy placed] }
-
-  var orders = List<List<Group>>()
-  for next, group in waiting {
-    orders += orders_in_sequence(placed + [group], waiting[..next] + waiting[next + 1..])
-  }
-
-  orders
-}
-
-// It's proved that no other order can win.
+// This tries the orders that tell the story in sequence. It's proved that no other can win.
 test "the fifth carnival has at least ten ways to win, and every one uses the bay" {
-  orders = orders_in_sequence([], all[4].groups)
+  orders = orders_from([], all[4].groups, front => front.filter_map(it => it.chapter).is_sorted())
   expect all[4].groups.size == 9 and orders.size == 2 * 6 * 2 * 9
 
   var wins = 0

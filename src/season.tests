@@ -1,6 +1,6 @@
 import random
 import ./carnivals
-import ./testing/orders { lineup_named, order_a, perfect_river }
+import ./testing/orders { all_orders, lineup_named, order_a, perfect_river }
 import ./testing/samples { PlainOrder, avenue, fewest_by_hand, plain_behind, wing }
 
 fn season_of(names: [Str]) -> Season {
@@ -247,13 +247,6 @@ fn Season.expect_way(self, goal: PlainOrder, fewest: Int?) {
   expect season.changes_left() == 3 - (fewest else 0)
 }
 
-fn all_arrangements(places: [Int]) -> List<List<Int>> {
-  if places.is_empty() { return [[]] }
-  places.flat_map(first => {
-    all_arrangements(places.filter(place => place != first)).map(rest => [first] + rest)
-  })
-}
-
 // Only the drummers' place and the number tell one start from another.
 test "between any two orders of six groups, the way is as short as any by hand" {
   set_time_limit(120s)
@@ -261,7 +254,7 @@ test "between any two orders of six groups, the way is as short as any by hand" 
   let_by = each(0..6 - drummers)
   season = rehearsed(0, drummers, let_by)
   fewest = fewest_by_hand(6, drummers, let_by)
-  for places in all_arrangements([0, 1, 2, 3, 4, 5]) {
+  for places in all_orders([0, 1, 2, 3, 4, 5]) {
     for number in 0..=plain_behind(places, drummers) {
       season.expect_way((places, number), fewest.get((places, number)))
     }

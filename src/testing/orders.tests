@@ -1,4 +1,5 @@
-// The orders that several tests use. Each is written as its groups' names, from first to last.
+// The orders that several tests use, and a way to list orders. One that's written out is its
+// groups' names, from first to last.
 import /src/parade { Parade, march }
 import /src/school { Carnival, Group }
 
@@ -38,4 +39,24 @@ pub fn lineup_named(carnival: Carnival, order: Str) -> List<Group> {
 
 pub fn parade_of(carnival: Carnival, order: Str, let_by: Size = 0) -> Parade {
   march(lineup_named(carnival, order), carnival.avenue, let_by)
+}
+
+pub fn all_orders<T: Copy>(items: [T]) -> List<List<T>> { orders_from([], items, _ => true) }
+
+// Each order that begins with `placed`, and goes on with all of `waiting`. One is given up as soon
+// as its beginning isn't allowed.
+pub fn orders_from<T: Copy>(
+  placed: [T],
+  waiting: [T],
+  is_allowed: fn([T]) -> Bool,
+) -> List<List<T>> {
+  if not is_allowed(placed) { return [] }
+  if waiting.is_empty() { return [copy placed] }
+
+  var orders = List<List<T>>()
+  for next, item in waiting {
+    orders += orders_from(placed + [item], waiting[..next] + waiting[next + 1..], is_allowed)
+  }
+
+  orders
 }
