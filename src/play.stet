@@ -5,6 +5,12 @@ import ./season { Order, Outing, Season }
 
 pub type Screen = lineup | watching | scorecard
 
+// What the player is doing in the lineup. The season only hears of a change once it's accepted.
+pub type Mode =
+  | browsing
+  | carrying(from: Size)    // The group at the cursor was picked up at `from`.
+  | choosing(let_by: Size)  // The bay's choice is open, at this number.
+
 // What the lineup says about the last key, until the next one.
 pub type Notice = nobody_behind_drummers | best_is_back | best_is_too_far
 
@@ -12,10 +18,7 @@ pub data Play {
   season: Season,
   screen: Screen = :lineup,
   cursor: Size = 0,
-  // Where the group at the cursor was picked up. The season only hears of it once it's put down.
-  carried_from: Size? = none,
-  // The number of groups to let by, while that choice is open. The season hears once it's accepted.
-  bay_choice: Size? = none,
+  mode: Mode = :browsing,
   notice: Notice? = none,
   playback: Playback = Playback {},
   selected_mark: Size = 0,
@@ -25,44 +28,53 @@ pub data Play {
 
 pub fn Play.new(carnival: Carnival) -> Play { Play { season: Season.new(carnival) } }
 
-// The order as it would be if the carried group were put down, or the open choice were accepted.
+// The order as it would be if the change that's under way were accepted.
 pub fn Play.shown_order(self) -> Order {
-  if @bay_choice is some(let_by) { return Order { ..@season.order, let_by } }
-  @season.order.with_move(@carried_from else @cursor, @cursor)
+  match @mode {
+    :browsing => @season.order
+    :carrying(from) => @season.order.with_move(from, @cursor)
+    :choosing(let_by) => Order { ..@season.order, let_by }
+  }
 }
 
-pub fn Play.move_cursor(edit self, step: Int) {
-  @cursor = (@cursor + step).floor_mod(@season.order.lineup.size)
+// Moves the cursor, with any group that's being carried, or else the number that's being chosen.
+pub fn Play.step_by(edit self, step: Int) {
+  lineup = @season.order.lineup
+  match @mode {
+    :browsing | :carrying(_) => @cursor = (@cursor + step).floor_mod(lineup.size)
+    :choosing(let_by) => {
+      choices = school.groups_behind_drummers(lineup) + 1
+      @mode = :choosing((let_by + step).floor_mod(choices))
+    }
+  }
 }
 
 pub fn Play.pick_up(edit self) {
-  if @season.can_change() { @carried_from = @cursor }
-}
-
-pub fn Play.put_down(edit self) {
-  if @carried_from.take() is some(from) { @season.move(from, @cursor) }
-}
-
-pub fn Play.put_back(edit self) {
-  if @carried_from.take() is some(from) { @cursor = from }
+  if @season.can_change() { @mode = :carrying(@cursor) }
 }
 
 pub fn Play.open_bay_choice(edit self) {
   if school.groups_behind_drummers(@season.order.lineup) == 0 {
     @notice = :nobody_behind_drummers
   } else if @season.can_change() {
-    @bay_choice = @season.order.let_by
+    @mode = :choosing(@season.order.let_by)
   }
 }
 
-pub fn Play.move_bay_choice(edit self, step: Int) {
-  choices = school.groups_behind_drummers(@season.order.lineup) + 1
-  if @bay_choice is some(let_by) { @bay_choice = (let_by + step).floor_mod(choices) }
+// Puts the carried group down, or sets the chosen number.
+pub fn Play.accept_change(edit self) {
+  match replace(edit @mode, :browsing) {
+    :browsing => {}
+    :carrying(from) => @season.move(from, @cursor)
+    // allow(slow-guard): it looks through one lineup, for one key.
+    :choosing(let_by) => @season.set_let_by(let_by)
+  }
 }
 
-pub fn Play.accept_bay_choice(edit self) {
-  // allow(slow-guard): it looks through one lineup, for one key.
-  if @bay_choice.take() is some(let_by) { @season.set_let_by(let_by) }
+// A carried group goes back to where it was, and the cursor with it.
+pub fn Play.cancel_change(edit self) {
+  if @mode is :carrying(from) { @cursor = from }
+  @mode = :browsing
 }
 
 pub fn Play.bring_back_best(edit self) {

@@ -6,7 +6,7 @@ import ./scene
 import /src/judging { clock }
 import /src/parade { Column }
 import /src/play { Play }
-import /src/school { Group, meter }
+import /src/school { Avenue, Group, meter }
 import /src/season { Order, Outing, Season }
 
 const story_column = 23
@@ -14,29 +14,21 @@ const kind_column = 36
 const drums_column = 55
 const record_column = 62
 
+const highlighted = Style { ..warning, reverse: true }
+
 pub fn show(edit play: Play) {
   handle_keys(edit play)
+  display = display_of(play)
   chrome.title_bar(
     play.season.carnival.theme,
     "Next: {season.outing_name(play.season.outings.size)}",
   )
-  ui.canvas((edit frame) => draw(edit frame, play))
+  ui.canvas((edit frame) => draw(edit frame, play, display))
   ui.canvas(height: :fixed(scene.street_rows), (edit frame) => {
-    scene.draw_waiting(edit frame, previewed(play), pictured_place(play))
+    scene.draw_waiting(edit frame, display.previewed, display.pictured_place)
   })
 
-  if play.bay_choice is not none {
-    chrome.key_bar([("↑↓", "choose"), ("Space", "accept"), ("Esc", "cancel")])
-  } else if play.carried_from is not none {
-    chrome.key_bar([("↑↓", "carry"), ("Space", "put down"), ("Esc", "put back")])
-  } else {
-    is_rehearsal = play.season.outings.size < season.rehearsals
-    var keys: List<(Str, Str)> = [("Space", "pick up"), ("b", "bay"), ("u", "undo")]
-    if play.season.has_paraded() { keys.push(("r", "best")) }
-    keys.push(("g", if is_rehearsal { "rehearse" } else { "parade!" }))
-    if play.season.has_paraded() { keys.push(("s", "marks")) }
-    chrome.key_bar(keys + [("?", "help"), ("m", "menu"), ("q", "quit")])
-  }
+  chrome.key_bar(display.keys)
 }
 
 fn handle_keys(edit play: Play) {
@@ -48,42 +40,83 @@ fn handle_keys(edit play: Play) {
     })
   }
 
-  if play.bay_choice is not none {
-    if chrome.vertical_step() is some(step) { play.move_bay_choice(step) }
-    if ui.is_pressed(:char(' ')) or ui.is_pressed(:enter) { play.accept_bay_choice() }
-    if ui.is_pressed(:escape) { play.bay_choice = none }
-    return
-  }
+  if chrome.vertical_step() is some(step) { play.step_by(step) }
+  is_confirmed = ui.is_pressed(:char(' ')) or ui.is_pressed(:enter)
+  match play.mode {
+    :browsing => {
+      if is_confirmed { play.pick_up() }
+      if ui.is_pressed(:char('b')) { play.open_bay_choice() }
+      if ui.is_pressed(:char('u')) { play.season.undo() }
+      if ui.is_pressed(:char('r')) { play.bring_back_best() }
+      if ui.is_pressed(:char('s')) { play.review() }
 
-  if chrome.vertical_step() is some(step) { play.move_cursor(step) }
-  if play.carried_from is none {
-    if ui.is_pressed(:char(' ')) or ui.is_pressed(:enter) { play.pick_up() }
-    if ui.is_pressed(:char('b')) { play.open_bay_choice() }
-    if ui.is_pressed(:char('u')) { play.season.undo() }
-    if ui.is_pressed(:char('r')) { play.bring_back_best() }
-    if ui.is_pressed(:char('s')) { play.review() }
-
-    // Enter leads here from the other screens, so one press too many mustn't spend a rehearsal.
-    if ui.is_pressed(:char('g')) { play.go_out() }
-  } else {
-    if ui.is_pressed(:char(' ')) or ui.is_pressed(:enter) { play.put_down() }
-    if ui.is_pressed(:escape) { play.put_back() }
+      // Enter leads here from the other screens, so one press too many mustn't spend a rehearsal.
+      if ui.is_pressed(:char('g')) { play.go_out() }
+    }
+    :carrying(_) | :choosing(_) => {
+      if is_confirmed { play.accept_change() }
+      if ui.is_pressed(:escape) { play.cancel_change() }
+    }
   }
 }
 
-// What the Drums column and the street are about. That's the order at the start, unless the player
-// is choosing where the drummers rejoin.
-fn previewed(play: Play) -> List<Group> {
+// All that the mode decides about the screen, so that the drawing needn't ask for the mode.
+data Display {
+  order: Order,
+  // The groups as the Drums column and the street have them, and the one that's kept in view.
+  previewed: List<Group>,
+  pictured_place: Size?,
+  // For the cursor's row.
+  marker: Str,
+  name_style: Style,
+  bay_style: Style = plain,
+  keys: List<(Str, Str)>,
+}
+
+fn display_of(play: Play) -> Display {
   order = play.shown_order()
-  if play.bay_choice is none { order.lineup } else { order.after_rejoining() }
+  match play.mode {
+    :browsing => Display {
+      previewed: order.lineup,
+      order,
+      pictured_place: play.cursor,
+      marker: "▸",
+      name_style: Style { reverse: true },
+      keys: browsing_keys(play.season),
+    }
+    :carrying(_) => Display {
+      previewed: order.lineup,
+      order,
+      pictured_place: play.cursor,
+      marker: "↕",
+      name_style: highlighted,
+      keys: [("↑↓", "carry"), ("Space", "put down"), ("Esc", "put back")],
+    }
+    :choosing(_) => {
+      previewed = order.after_rejoining()
+      Display {
+        order,
+        pictured_place: school.drummers_place(previewed),
+        previewed,
+        marker: " ",
+        name_style: plain,
+        bay_style: highlighted,
+        keys: [("↑↓", "choose"), ("Space", "accept"), ("Esc", "cancel")],
+      }
+    }
+  }
 }
 
-// The group that the street keeps in view.
-fn pictured_place(play: Play) -> Size? {
-  if play.bay_choice is none { play.cursor } else { school.drummers_place(previewed(play)) }
+fn browsing_keys(current: Season) -> List<(Str, Str)> {
+  is_rehearsal = current.outings.size < season.rehearsals
+  var keys: List<(Str, Str)> = [("Space", "pick up"), ("b", "bay"), ("u", "undo")]
+  if current.has_paraded() { keys.push(("r", "best")) }
+  keys.push(("g", if is_rehearsal { "rehearse" } else { "parade!" }))
+  if current.has_paraded() { keys.push(("s", "marks")) }
+  keys + [("?", "help"), ("m", "menu"), ("q", "quit")]
 }
 
-fn draw(edit frame: Frame, play: Play) {
+fn draw(edit frame: Frame, play: Play, display: Display) {
   carnival = play.season.carnival
   draw_changes_left(edit frame, play.season)
   target = "Finish in {clock(carnival.avenue.time_limit)}, score {season.score_to_win()} to win"
@@ -96,12 +129,16 @@ fn draw(edit frame: Frame, play: Play) {
   has_paraded = play.season.has_paraded()
   if has_paraded { frame.put(record_column, 1, "Lost last time", faint) }
 
-  order = play.shown_order()
-  (lineup, preview) = (order.lineup, previewed(play))
+  (lineup, preview) = (display.order.lineup, display.previewed)
   column = parade.line_up(preview)
   for place, group in lineup {
     row = 2 + place
-    draw_name(edit frame, row, play, group, place)
+    if place == play.cursor {
+      draw_name(edit frame, row, group, display.marker, display.name_style)
+    } else {
+      draw_name(edit frame, row, group, " ", plain)
+    }
+
     draw_chapter(edit frame, row, carnival.chapters, lineup, place)
     frame.put(kind_column, row, costume(group), if group.pause > 0 { bold } else { plain })
     if preview.find_where(other => other.name == group.name) is some(rank) {
@@ -113,17 +150,38 @@ fn draw(edit frame: Frame, play: Play) {
     }
   }
 
-  draw_bay(edit frame, play, order)
-  frame.put(1, frame.rows - 2, lineup[play.cursor].about, Style { italic: true })
+  draw_bracket(edit frame, display.order)
+  draw_last_lines(edit frame, play, display)
+}
 
-  // Ten groups leave no row to spare, so what r did takes the place of the advice.
-  (last_line, style) = match play.notice {
-    some(:best_is_back) => ("Back to {best_outing(play.season)}.", good)
-    some(:best_is_too_far) => (too_far(play.season), warning)
-    some(:nobody_behind_drummers) | none => (carnival.advice, faint)
+// The bay, the group at the cursor and the carnival's advice. Ten groups leave no row to spare, so
+// a notice takes the place of one of them.
+fn draw_last_lines(edit frame: Frame, play: Play, display: Display) {
+  carnival = play.season.carnival
+  var bay = (bay_line(carnival.avenue, display.order), display.bay_style)
+  var advice = (copy carnival.advice, faint)
+  match play.notice {
+    none => {}
+    some(:nobody_behind_drummers) =>
+      bay = ("Nobody is behind the drummers, so they can't let anyone by.", warning)
+    some(:best_is_back) => advice = ("Back to {best_outing(play.season)}.", good)
+    some(:best_is_too_far) => advice = (too_far(play.season), warning)
   }
 
-  frame.put(1, frame.rows - 1, last_line, style)
+  frame.put(1, frame.rows - 3, bay.0, bay.1)
+  frame.put(1, frame.rows - 2, display.order.lineup[play.cursor].about, Style { italic: true })
+  frame.put(1, frame.rows - 1, advice.0, advice.1)
+}
+
+fn bay_line(avenue: Avenue, order: Order) -> Text {
+  drummers = school.drummers_place(order.lineup) else return ""
+  outcome = if order.let_by == 0 {
+    "so they skip it and keep their place"
+  } else {
+    "and rejoin behind {order.lineup[drummers + order.let_by].name}"
+  }
+
+  "Bay at {avenue.bay_start / meter} m: the drummers let {order.let_by} by, {outcome}."
 }
 
 fn best_outing(current: Season) -> Text {
@@ -144,39 +202,18 @@ fn draw_changes_left(edit frame: Frame, current: Season) {
   }
 }
 
-// A bracket from the drummers to the last group that they let by, and the same in words.
-fn draw_bay(edit frame: Frame, play: Play, order: Order) {
-  row = frame.rows - 3
-  if play.notice == :nobody_behind_drummers {
-    return frame.put(1, row, "Nobody is behind the drummers, so they can't let anyone by.", warning)
-  }
-
+// It runs from the drummers to the last group that they let by.
+fn draw_bracket(edit frame: Frame, order: Order) {
+  if order.let_by == 0 { return }
   drummers = school.drummers_place(order.lineup) else return
   last_by = drummers + order.let_by
-  var outcome = "so they skip it and keep their place"
-  if order.let_by > 0 {
-    outcome = "and rejoin behind {order.lineup[last_by].name}"
-    for place in drummers..=last_by {
-      piece = if place == drummers { "╭" } else if place == last_by { "╰" } else { "│" }
-      frame.put(2, 2 + place, piece, warning)
-    }
+  for place in drummers..=last_by {
+    piece = if place == drummers { "╭" } else if place == last_by { "╰" } else { "│" }
+    frame.put(2, 2 + place, piece, warning)
   }
-
-  bay = "Bay at {play.season.carnival.avenue.bay_start / meter} m"
-  line = "{bay}: the drummers let {order.let_by} by, {outcome}."
-  frame.put(
-    1,
-    row,
-    line,
-    if play.bay_choice is none { plain } else { Style { ..warning, reverse: true } },
-  )
 }
 
-fn draw_name(edit frame: Frame, row: Int, play: Play, group: Group, place: Size) {
-  is_selected = place == play.cursor and play.bay_choice is none
-  is_carried = is_selected and play.carried_from is not none
-  marker = if is_carried { "↕" } else if is_selected { "▸" } else { " " }
-  style = Style { ..if is_carried { warning } else { plain }, reverse: is_selected }
+fn draw_name(edit frame: Frame, row: Int, group: Group, marker: Str, style: Style) {
   frame.put(1, row, marker, bold)
   frame.put(3, row, "██", Style { color: :numbered(group.look.color) })
   frame.put(5, row, " {group.name}".pad_end(17), style)
