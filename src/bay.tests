@@ -70,7 +70,7 @@ test "leading drummers hand over the lead, and then nobody is tired" {
   order = "Drummers, Lamplighters, Full Moon, Fruit Sellers, Alley Cats, Sleepwalkers, "
     + "Flag Couple, Great Rooster"
   without = score_parade(parade_of(carnivals.all[1], order))
-  expect without.score() == 85 and without.marks.count(mark => mark.fault is :flat(_, _)) == 6
+  expect without.score() == 85 and without.marks.count(mark => mark.fault is :tired(_, _)) == 6
 
   parade = parade_of(carnivals.all[1], order, 2)
   expect report_of(parade) == [

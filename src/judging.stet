@@ -10,9 +10,9 @@ pub const perfect_score = 100
 pub const sight = 1500
 pub const most_points_for_a_gap = 10
 
-// Dancers with less energy than this look flat.
+// Dancers with less energy than this look tired.
 pub const lively_energy = full_energy / 2
-pub const points_for_looking_flat = 2
+pub const points_for_looking_tired = 2
 pub const points_for_each_chapter_back = 6
 pub const points_for_being_late = 5
 pub const late_seconds_for_each_point = 10
@@ -21,7 +21,7 @@ pub data Gap { judge: Text, ahead: Text, ahead_place: Size, behind: Text, meters
 
 pub type Fault =
   | gap(Gap)
-  | flat(judge: Text, group: Text)
+  | tired(judge: Text, group: Text)
   | story(earlier: Text, later: Text)
   | late(seconds: Int)
 
@@ -35,7 +35,7 @@ pub fn Mark.reason(self) -> Text {
 
   match @fault {
     :gap(gap) => "{gap.judge} saw {gap.meters} m between {gap.ahead} and {gap.behind}"
-    :flat(judge, group) => "{judge} saw {group} go by looking tired"
+    :tired(judge, group) => "{judge} saw {group} go by looking tired"
     :story(earlier, later) => "The story runs backward: {earlier}, then {later}"
     :late(seconds) => "The parade ran {clock(seconds)} over its time"
   }
@@ -85,7 +85,7 @@ pub fn score_parade(parade: Parade) -> Scorecard uses nothing {
 
   // A judge marks a group as tired exactly when it goes by them with under half of its energy.
   claim every mark in result.marks {
-    if mark.fault is :flat(_, _) {
+    if mark.fault is :tired(_, _) {
       any judge in parade.avenue.judges { reports_tired(mark, parade, judge) }
     }
   }
@@ -120,7 +120,7 @@ pub fn score_parade(parade: Parade) -> Scorecard uses nothing {
   claim result.marks.any(mark => mark.fault is :late(_))
     == (parade.seconds.size - 1 > parade.avenue.time_limit)
 
-  var marks = gap_marks(parade) + flat_marks(parade)
+  var marks = gap_marks(parade) + tired_marks(parade)
   spec first_of_story = marks.size
   marks += story_marks(parade)
   marks += late_marks(parade)
@@ -223,7 +223,7 @@ fn meters_seen(column: Column, judge: Judge, pair: Pair) -> Int {
 }
 
 // Each judge looks at each group's energy once, as it comes level with their box.
-fn flat_marks(parade: Parade) -> List<Mark> {
+fn tired_marks(parade: Parade) -> List<Mark> {
   claim has_no_repeats(result)
   claim every mark in result {
     any judge in parade.avenue.judges { reports_tired(mark, parade, judge) }
@@ -239,13 +239,13 @@ fn flat_marks(parade: Parade) -> List<Mark> {
       any earlier in parade.avenue.judges[..done] { reports_tired(mark, parade, earlier) }
     }
 
-    marks.append(flat_marks_of(parade, judge))
+    marks.append(tired_marks_of(parade, judge))
   }
 
   marks
 }
 
-fn flat_marks_of(parade: Parade, judge: Judge) -> List<Mark> {
+fn tired_marks_of(parade: Parade, judge: Judge) -> List<Mark> {
   proved require judge.position <= parade.avenue.length
   claim every mark in result { reports_tired(mark, parade, judge) }
   claim has_no_repeats(result)
@@ -255,13 +255,13 @@ fn flat_marks_of(parade: Parade, judge: Judge) -> List<Mark> {
   for place in 0..parade.lineup.size {
     invariant every mark in marks { mark.place < place }
 
-    if flat_mark(parade, judge, place) is some(mark) { marks.push(mark) }
+    if tired_mark(parade, judge, place) is some(mark) { marks.push(mark) }
   }
 
   marks
 }
 
-fn flat_mark(parade: Parade, judge: Judge, place: Size) -> Mark? {
+fn tired_mark(parade: Parade, judge: Judge, place: Size) -> Mark? {
   proved require place < parade.lineup.size and judge.position <= parade.avenue.length
   claim if result is some(mark) {
     mark.place == place and reports_tired(mark, parade, judge)
@@ -273,8 +273,8 @@ fn flat_mark(parade: Parade, judge: Judge, place: Size) -> Mark? {
   if parade.seconds[second].marchers[place].energy >= lively_energy { return none }
 
   Mark {
-    fault: :flat(judge.name, parade.lineup[place].name),
-    points: points_for_looking_flat,
+    fault: :tired(judge.name, parade.lineup[place].name),
+    points: points_for_looking_tired,
     second,
     place,
   }

@@ -2,7 +2,7 @@
 // the screen. A group's place is its index in the lineup, so place 0 starts in the lead.
 import ./school { Avenue, Group, longest_pause }
 
-part bay, proofs/ending, proofs/rejoining
+part bay, proofs/ending, proofs/bay_rules
 
 // The gap that groups like to keep, and the smallest that they can be squeezed into.
 const usual_gap = 400

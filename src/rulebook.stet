@@ -79,7 +79,7 @@ spec fn goes_by_tired(parade: Parade, judge: Judge, place: Int, second: Int) -> 
 
 // The mark names this judge and a group that went by them tired, and costs two points.
 spec fn reports_tired(mark: Mark, parade: Parade, judge: Judge) -> Bool {
-  mark.fault is :flat(judge_name, group_name)
+  mark.fault is :tired(judge_name, group_name)
     and goes_by_tired(parade, judge, mark.place, mark.second)
     and judge_name == judge.name
     and group_name == parade.lineup[mark.place].name
@@ -155,8 +155,8 @@ spec fn is_repeat(mark: Mark, other: Mark) -> Bool {
     :gap(gap) => other.fault is :gap(again)
       and again.judge == gap.judge
       and is_about(other, gap.ahead_place, mark.place)
-    :flat(judge, _) =>
-      other.fault is :flat(again, _) and again == judge and other.place == mark.place
+    :tired(judge, _) =>
+      other.fault is :tired(again, _) and again == judge and other.place == mark.place
     :story(_, _) => other.fault is :story(_, _) and other.place == mark.place
     :late(_) => other.fault is :late(_)
   }

@@ -46,7 +46,7 @@ fn scoring_sections() -> List<(Text, Text)> {
   energy = """
     Dancers over {parade.earshot / meter} m from the drummers tire and slow down. The farther
     they are, and the heavier their costume, the faster they tire.
-    Each judge takes {judging.points_for_looking_flat} points for a group with under half its energy.
+    Each judge takes {judging.points_for_looking_tired} points for a group with under half its energy.
     """
   story = """
     Tell the chapters in order. Groups in one chapter may swap places.

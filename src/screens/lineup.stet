@@ -142,7 +142,7 @@ fn draw(edit frame: Frame, play: Play, display: Display) {
     draw_chapter(edit frame, row, carnival.chapters, lineup, place)
     frame.put(kind_column, row, costume(group), if group.pause > 0 { bold } else { plain })
     if preview.find_where(other => other.name == group.name) is some(rank) {
-      draw_earshot(edit frame, row, column, preview, rank)
+      draw_distance_to_drums(edit frame, row, column, preview, rank)
     }
 
     if has_paraded {
@@ -239,7 +239,13 @@ fn costume(group: Group) -> Text {
   }
 }
 
-fn draw_earshot(edit frame: Frame, row: Int, column: Column, lineup: [Group], place: Size) {
+fn draw_distance_to_drums(
+  edit frame: Frame,
+  row: Int,
+  column: Column,
+  lineup: [Group],
+  place: Size,
+) {
   if not lineup[place].kind.is_dancing { return }
   distance = column.distance_to_drums(lineup, place) else return
   if distance <= parade.earshot {
@@ -253,7 +259,7 @@ fn draw_earshot(edit frame: Frame, row: Int, column: Column, lineup: [Group], pl
 fn losses(outing: Outing, group: Group) -> Text {
   marks = outing.card.marks.filter(mark => outing.parade.lineup[mark.place].name == group.name)
   for_gaps = marks.filter(mark => mark.fault is :gap(_)).sum(mark => mark.points)
-  for_energy = marks.filter(mark => mark.fault is :flat(_, _)).sum(mark => mark.points)
+  for_energy = marks.filter(mark => mark.fault is :tired(_, _)).sum(mark => mark.points)
 
   var parts = List<Text>()
   if for_gaps > 0 { parts.push("gap -{for_gaps}") }

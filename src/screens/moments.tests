@@ -20,7 +20,7 @@ fn expect_moment(screen: Str, lineup: [Group], mark: Mark) {
     expect tags.contains(group.look.tag)
   }
 
-  if mark.fault is :flat(judge, _) { expect judges.contains(judge) }
+  if mark.fault is :tired(judge, _) { expect judges.contains(judge) }
   if mark.fault is :gap(gap) {
     expect judges.contains(gap.judge)
     from = judges.cut_text(gap.judge).0.char_count()

@@ -70,7 +70,7 @@ table Heading | title: Str | advice: Str {
 fn heading_of(fault: Fault) -> Heading {
   match fault {
     :gap(_) => :gaps
-    :flat(_, _) => :energy
+    :tired(_, _) => :energy
     :story(_, _) => :story
     :late(_) => :time
   }

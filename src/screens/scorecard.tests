@@ -60,7 +60,7 @@ test "any mark that a carnival could give fits in 80 columns, and so does its ad
   var faults: List<Fault> = [:late(59 * 60)]
   for judge in carnival.avenue.judges {
     for ahead in carnival.groups {
-      faults.push(:flat(judge.name, ahead.name))
+      faults.push(:tired(judge.name, ahead.name))
       for behind in carnival.groups.filter(group => group.name != ahead.name) {
         faults.push(:story(ahead.name, behind.name))
         faults.push(:gap(Gap {

@@ -68,7 +68,7 @@ fn Model.expect_scorecard(self, screen: Str, chosen: Size = 0) {
 
   lost = [
     marks.filter(mark => mark.fault is :gap(_)),
-    marks.filter(mark => mark.fault is :flat(_, _)),
+    marks.filter(mark => mark.fault is :tired(_, _)),
     marks.filter(mark => mark.fault is :story(_, _)),
     marks.filter(mark => mark.fault is :late(_)),
   ].map(kind => if kind.is_empty() { "✓" } else { "-{kind.sum(mark => mark.points)}" })

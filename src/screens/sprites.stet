@@ -9,11 +9,11 @@ pub const cell = 200
 
 // Returns the picture's rows from the top down. `is_upbeat` alternates, to make the group dance.
 pub fn sprite(group: Group, marcher: Marcher, is_upbeat: Bool) -> List<Text> {
-  is_flat = marcher.energy < lively_energy
+  is_tired = marcher.energy < lively_energy
   match group.kind {
-    :wing => group.look.picture + wing(group.weight, is_flat, is_upbeat)
+    :wing => group.look.picture + wing(group.weight, is_tired, is_upbeat)
     :performers if marcher.activity is :performing => performance(group.look.picture, is_upbeat)
-    :performers => group.look.picture + couple(is_flat, is_upbeat)
+    :performers => group.look.picture + couple(is_tired, is_upbeat)
     :drummers => drummers(is_upbeat)
     :float => group.look.picture + [if is_upbeat { "▀⊕▀▀▀▀▀⊕▀" } else { "▀⊗▀▀▀▀▀⊗▀" }]
   }
@@ -25,14 +25,14 @@ table body(weight: Weight) -> Str {
   :heavy  => "▟█▙"
 }
 
-fn wing(weight: Weight, is_flat: Bool, is_upbeat: Bool) -> List<Text> {
-  arms = if is_flat { ".o." } else if is_upbeat { `\o/` } else { "~o~" }
+fn wing(weight: Weight, is_tired: Bool, is_upbeat: Bool) -> List<Text> {
+  arms = if is_tired { ".o." } else if is_upbeat { `\o/` } else { "~o~" }
   legs = if is_upbeat { `/ \` } else { ` |\` }
   [arms.repeat(2), body(weight).repeat(2), legs.repeat(2)]
 }
 
-fn couple(is_flat: Bool, is_upbeat: Bool) -> List<Text> {
-  arms = if is_flat { ".o.o." } else if is_upbeat { `\o_o/` } else { "~o_o~" }
+fn couple(is_tired: Bool, is_upbeat: Bool) -> List<Text> {
+  arms = if is_tired { ".o.o." } else if is_upbeat { `\o_o/` } else { "~o_o~" }
   [arms, " █ ▲ ", if is_upbeat { `/| |\` } else { ` |\|\` }]
 }
 
