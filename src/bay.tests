@@ -104,9 +104,9 @@ test "drummers who let everyone by finish last, and can make the parade late" {
   expect parade.lineup[score_parade(parade).marks[0].place].name == "Drummers"
 }
 
-// The bay as its rules describe it, with none of the code in bay.stet. `file` has the places of
-// those on the avenue from first to last, and the drummers are taken out of it and put back.
-// Returns everyone's front, and the file, for each second.
+// The bay as its rules describe it, with none of the code in bay.stet or gaps.stet. `file` has the
+// places of those on the avenue from first to last, and the drummers are taken out of it and put
+// back. Returns everyone's front, and the file, for each second.
 fn march_by_the_book(lineup: [Group], on: Avenue, let_by: Size) -> List<(List<Int>, List<Size>)> {
   drums = lineup.find_where(group => group.kind is :drummers) else panic("no drummers")
   last_by = drums + let_by

@@ -2,7 +2,7 @@
 // the screen. A group's place is its index in the lineup, so place 0 starts in the lead.
 import ./school { Avenue, Group, longest_pause }
 
-part bay, proofs/ending, proofs/bay_rules
+part bay, gaps, proofs/ending, proofs/bay_rules
 
 // The gap that groups like to keep, and the smallest that they can be squeezed into.
 const usual_gap = 400
@@ -70,17 +70,6 @@ pub spec fn Column.is_of(self, lineup: [Group]) -> Bool {
     and every place in 0..lineup.size { @marchers[place].length == lineup[place].kind.length }
 }
 
-// Both groups are on the avenue, one behind the other, with nobody on the avenue between them.
-pub spec fn Column.are_neighbors(self, ahead: Int, behind: Int) -> Bool {
-  @is_on_avenue(ahead)
-    and @is_on_avenue(behind)
-    and @marchers[behind].front < @marchers[ahead].front
-    and every other in 0..@marchers.size {
-      not (@is_on_avenue(other)
-        and @marchers[behind].front < @marchers[other].front < @marchers[ahead].front)
-    }
-}
-
 pub spec fn Column.is_hindmost(self, place: Int) -> Bool {
   @is_on_avenue(place) and every marcher in @marchers { @marchers[place].front <= marcher.front }
 }
@@ -125,11 +114,6 @@ pub proof fn nobody_overlaps(column: Column, lineup: [Group], a: Size, b: Size) 
   require column.is_of(lineup) and a != b and column.is_on_avenue(a) and column.is_on_avenue(b)
   claim column.marchers[b].front + 100 <= column.marchers[a].front - lineup[a].kind.length
     or column.marchers[a].front + 100 <= column.marchers[b].front - lineup[b].kind.length
-}
-
-// The empty stretch between two neighbors.
-pub fn Column.gap_between(self, ahead: Size, behind: Size) -> Int {
-  @marchers[ahead].back() - @marchers[behind].front
 }
 
 // How far the group at `place` is from the nearest drummers, or none if the lineup has none.
