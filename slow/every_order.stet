@@ -5,9 +5,9 @@
 import cores
 import /src/carnivals
 import /src/judging { score_parade }
+import /src/league
 import /src/parade { march }
 import /src/school { Avenue, Group }
-import /src/season
 
 data Win { score: Int, let_by: Size }
 
@@ -19,7 +19,7 @@ fn wins_from(placed: [Group], waiting: [Group], avenue: Avenue) -> List<Win> {
       parade = march(placed, avenue, let_by)
       if parade.duration() >= 30 * 60 { panic("too slow: {placed.map(it => it.name)}, {let_by}") }
       score = score_parade(parade).score()
-      if score >= season.score_to_win() { wins.push(Win { score, let_by }) }
+      if score >= league.score_to_win() { wins.push(Win { score, let_by }) }
     }
   }
 

@@ -1,8 +1,8 @@
 import random
 import ./judging { score_parade }
+import ./league
 import ./parade { march }
 import ./school { Carnival, Group }
-import ./season
 import ./testing/orders { all_orders, order_b, orders_from, parade_of, perfect_kite, perfect_river }
 
 // A perfect order and number for each carnival, found by trying every order that keeps the story in
@@ -80,7 +80,7 @@ test "all 720 orders of the first carnival get to the end, and just four of them
   var winning_scores = List<Int>()
   for lineup in orders {
     score = check_order(all[0], lineup)
-    if season.standings(score)[0].is_ours { winning_scores.push(score) }
+    if league.standings(score)[0].is_ours { winning_scores.push(score) }
   }
 
   expect winning_scores.size == 4 and winning_scores.count(score => score == 100) == 2

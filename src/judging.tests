@@ -1,12 +1,12 @@
 import ./carnivals
+import ./league
 import ./parade { march }
-import ./season
-import ./testing/orders { drummers_last, parade_of }
-import ./testing/reports { marks_of, report_of }
+import ./school { Avenue, Group }
 import ./testing/samples {
   Plan, Sketches, avenue, avenue_of_two_judges, drummers, float, lineup_of, performers, wing,
 }
-import ./school { Avenue, Group }
+import ./testing/orders { drummers_last, parade_of }
+import ./testing/reports { marks_of, report_of }
 
 fn marks_for(lineup: [Group], on: Avenue) -> List<Text> { marks_of(march(lineup, on)) }
 
@@ -119,7 +119,7 @@ test "one chapter back is enough to lose" {
   order = "Raindrops, Coral Queens, Whirlpool, Paddle Steamer, Drummers, Leaping Fish"
   expect report_of(parade_of(carnivals.all[0], order))
     == ["ends 10:47, scores 94", "1:10 -6 The story runs backward: Coral Queens, then Whirlpool"]
-  expect season.standings(94)[1].is_ours
+  expect league.standings(94)[1].is_ours
 }
 
 test "the second carnival opens with two steps back, of two chapters each" {
@@ -177,8 +177,8 @@ test "a flawless parade that's 49 seconds late is only second, on a tie" {
   expect report_of(parade_of(carnivals.all[2], order))
     == ["ends 16:19, scores 90", "16:19 -10 The parade ran 0:49 over its time"]
 
-  league = season.standings(90)
-  expect league[1].is_ours and league[2].school == "Mocidade do Cais Velho"
+  standings = league.standings(90)
+  expect standings[1].is_ours and standings[2].school == "Mocidade do Cais Velho"
 }
 
 test "every mark costs something, at a moment that can be replayed" (sketches: Sketches) {

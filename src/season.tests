@@ -66,12 +66,6 @@ test "an order gives the same parade and score, whatever was rehearsed before it
   expect season.outings[0].value != season.outings[1].value
 }
 
-test "we're placed by our score, and win a tie" {
-  places =
-    [100, 95, 94, 80, 64, -20].map(score => standings(score).find_where(it => it.is_ours) else 9)
-  expect places == [0, 0, 1, 2, 4, 4]
-}
-
 test "a new year keeps the lineup, and changes are free again" {
   var season = season_of(["A", "B"])
   season.move(0, 1)

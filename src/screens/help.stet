@@ -3,6 +3,7 @@ import extra/term_ui as ui
 import extra/tui { Style }
 import ./chrome { bold, plain }
 import /src/judging
+import /src/league
 import /src/parade
 import /src/school { meter }
 import /src/season
@@ -30,7 +31,7 @@ pub fn show(edit page: Size) {
 }
 
 fn scoring_sections() -> List<(Text, Text)> {
-  (rehearsals, changes, to_win) = (season.rehearsals, season.changes_allowed, season.score_to_win())
+  (rehearsals, changes, to_win) = (season.rehearsals, season.changes_allowed, league.score_to_win())
   the_season = """
     Arrange the groups freely, and rehearse. You have {rehearsals} rehearsals, with
     {changes} changes after each. Then {to_win} of {judging.perfect_score} points wins carnival night.

@@ -4,6 +4,7 @@ import extra/tui { Frame, Style }
 import ./chrome { bad, bold, faint, good, plain, warning }
 import ./scene
 import /src/judging { clock }
+import /src/league
 import /src/parade { Column }
 import /src/play { Play }
 import /src/school { Avenue, Group, meter }
@@ -119,7 +120,7 @@ fn browsing_keys(current: Season) -> List<(Str, Str)> {
 fn draw(edit frame: Frame, play: Play, display: Display) {
   carnival = play.season.carnival
   draw_changes_left(edit frame, play.season)
-  target = "Finish in {clock(carnival.avenue.time_limit)}, score {season.score_to_win()} to win"
+  target = "Finish in {clock(carnival.avenue.time_limit)}, score {league.score_to_win()} to win"
   chrome.put_right(edit frame, 0, target, plain)
 
   frame.put(1, 1, "First to last", faint)

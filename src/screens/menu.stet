@@ -4,8 +4,8 @@ import extra/tui { Frame, Style }
 import ./chrome { faint, good, plain }
 import ./scene
 import /src/app { App }
+import /src/league
 import /src/school
-import /src/season
 
 const logo: List<Text> = [
   "█▀▄ █▀█ █ █ █ █▄ █   ▀█▀ █ █ █▀▀   ▄▀█ █ █ █▀▀ █▄ █ █ █ █▀▀",
@@ -39,7 +39,7 @@ fn draw(edit frame: Frame, app: App) {
     frame.put(left - 2, row, "{marker} {carnival.theme} ", Style { reverse: is_selected })
     frame.put(left + 38, row, "{carnival.groups.size} groups".pad_start(9), faint)
     if play.best_score is some(score) {
-      (star, style) = if score >= season.score_to_win() { (" ★", good) } else { ("", plain) }
+      (star, style) = if score >= league.score_to_win() { (" ★", good) } else { ("", plain) }
       frame.put(left + 50, row, "best {score}{star}", style)
     }
   }

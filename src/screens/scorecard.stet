@@ -3,6 +3,7 @@ import extra/term_ui as ui
 import extra/tui { Frame, Style }
 import ./chrome { bad, bold, faint, good, plain }
 import /src/judging { Fault, Mark, clock }
+import /src/league
 import /src/play { Play }
 import /src/season { Season }
 
@@ -41,7 +42,7 @@ fn enter_label(current: Season) -> Str {
 fn draw_summary(edit frame: Frame, play: Play) {
   outing = play.latest()
   score = outing.card.score()
-  frame.put(1, 1, "{score} points", if score >= season.score_to_win() { good } else { bold })
+  frame.put(1, 1, "{score} points", if score >= league.score_to_win() { good } else { bold })
   frame.put(
     14,
     1,
@@ -77,7 +78,7 @@ fn heading_of(fault: Fault) -> Heading {
 }
 
 fn draw_standings(edit frame: Frame, score: Int) {
-  for rank, standing in season.standings(score) {
+  for rank, standing in league.standings(score) {
     line = " {rank + 1}. {standing.school.pad_end(28)}{"{standing.score}".pad_start(4)} "
     frame.put(1, rank + 1, line, Style { reverse: standing.is_ours })
     if standing.is_ours {
