@@ -2,11 +2,11 @@ import ./carnivals
 import ./league
 import ./parade { march }
 import ./school { Avenue, Group }
+import ./testing/orders { drummers_last, parade_of }
+import ./testing/reports { marks_of, report_of }
 import ./testing/samples {
   Plan, Sketches, avenue, avenue_of_two_judges, drummers, float, lineup_of, performers, wing,
 }
-import ./testing/orders { drummers_last, parade_of }
-import ./testing/reports { marks_of, report_of }
 
 fn marks_for(lineup: [Group], on: Avenue) -> List<Text> { marks_of(march(lineup, on)) }
 

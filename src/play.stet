@@ -90,7 +90,7 @@ pub fn Play.latest(self) -> read Outing {
   outings[outings.size - 1].value
 }
 
-pub fn Play.latest_name(self) -> Text { season.outing_name(@season.recent_outings().size - 1) }
+pub fn Play.latest_name(self) -> Text { @season.latest_occasion().title() }
 
 pub fn Play.go_out(edit self) {
   @season.go_out()

@@ -53,6 +53,20 @@ fn Outing.new(order: Order, avenue: Avenue) -> Outing {
   Outing { card: score_parade(parade), parade }
 }
 
+pub type Occasion = rehearsal(number: Int) | carnival_night
+
+// What a year's outing is, by how many came before it.
+pub fn Occasion.at(index: Int) -> Occasion {
+  if index < rehearsals { :rehearsal(index + 1) } else { :carnival_night }
+}
+
+pub fn Occasion.title(self) -> Text {
+  match self {
+    :rehearsal(number) => "Rehearsal {number} of {rehearsals}"
+    :carnival_night => "Carnival night"
+  }
+}
+
 pub type Season {
   pub readonly carnival: Carnival,
   pub readonly order: Order,
@@ -136,8 +150,18 @@ pub fn Season.recent_outings(self) -> [Frozen<Outing>] {
 
 pub fn Season.has_paraded(self) -> Bool { not @recent_outings().is_empty() }
 
+pub fn Season.next_occasion(self) -> Occasion { Occasion.at(@outings.size) }
+
+pub fn Season.latest_occasion(self) -> Occasion {
+  require @has_paraded()
+
+  Occasion.at(@recent_outings().size - 1)
+}
+
 // This stays true into the new year, until its first rehearsal.
-pub fn Season.is_latest_carnival_night(self) -> Bool { @recent_outings().size > rehearsals }
+pub fn Season.is_latest_carnival_night(self) -> Bool {
+  @has_paraded() and @latest_occasion() is :carnival_night
+}
 
 pub fn Season.is_over(self) -> Bool {
   claim result == (@outings.size == 4)
@@ -243,8 +267,4 @@ pub fn Season.start_again(edit self) {
   claim @last_year == old @outings
 
   @last_year = replace(edit @outings, [])
-}
-
-pub fn outing_name(index: Int) -> Text {
-  if index < rehearsals { "Rehearsal {index + 1} of {rehearsals}" } else { "Carnival night" }
 }

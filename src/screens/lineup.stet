@@ -8,7 +8,7 @@ import /src/league
 import /src/parade { Column }
 import /src/play { Play }
 import /src/school { Avenue, Group, meter }
-import /src/season { Order, Outing, Season }
+import /src/season { Occasion, Order, Outing, Season }
 
 const story_column = 23
 const kind_column = 36
@@ -20,10 +20,7 @@ const highlighted = Style { ..warning, reverse: true }
 pub fn show(edit play: Play) {
   handle_keys(edit play)
   display = display_of(play)
-  chrome.title_bar(
-    play.season.carnival.theme,
-    "Next: {season.outing_name(play.season.outings.size)}",
-  )
+  chrome.title_bar(play.season.carnival.theme, "Next: {play.season.next_occasion().title()}")
   ui.canvas((edit frame) => draw(edit frame, play, display))
   ui.canvas(height: :fixed(scene.street_rows), (edit frame) => {
     scene.draw_waiting(edit frame, display.previewed, display.pictured_place)
@@ -109,7 +106,7 @@ fn display_of(play: Play) -> Display {
 }
 
 fn browsing_keys(current: Season) -> List<(Str, Str)> {
-  is_rehearsal = current.outings.size < season.rehearsals
+  is_rehearsal = current.next_occasion() is :rehearsal(_)
   var keys: List<(Str, Str)> = [("Space", "pick up"), ("b", "bay"), ("u", "undo")]
   if current.has_paraded() { keys.push(("r", "best")) }
   keys.push(("g", if is_rehearsal { "rehearse" } else { "parade!" }))
@@ -187,7 +184,11 @@ fn bay_line(avenue: Avenue, order: Order) -> Text {
 
 fn best_outing(current: Season) -> Text {
   index = current.best_index()
-  name = if index < season.rehearsals { "rehearsal {index + 1}" } else { "carnival night" }
+  name = match Occasion.at(index) {
+    :rehearsal(number) => "rehearsal {number}"
+    :carnival_night => "carnival night"
+  }
+
   "{name}, which scored {current.recent_outings()[index].card.score()}"
 }
 
