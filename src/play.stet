@@ -119,20 +119,30 @@ pub fn Play.tick(edit self) {
   claim if @season.outings.size < 4 { @best_score == old @best_score }
 
   duration = @latest().parade.duration()
-  if @playback.second == duration { @review() } else { @playback.advance(duration) }
+  if @playback.second == duration {
+    @finish_and_record_score()
+  } else {
+    @playback.advance(duration)
+  }
 }
 
-// Opens the latest scorecard. The menu doesn't give away a score before this has shown it.
-pub fn Play.review(edit self) {
+// Leaves the parade for its scorecard. Only then does carnival night count toward the best score,
+// so that the menu can't give it away.
+pub fn Play.finish_and_record_score(edit self) {
   claim @season == old @season
   claim if @season.outings.size < 4 { @best_score == old @best_score }
 
-  if not @season.has_paraded() { return }
-  @screen = :scorecard
+  @open_scorecard()
   if @season.is_over() {
     score = @latest().card.score()
     @best_score = max(score, @best_score else score)
   }
+}
+
+pub fn Play.open_scorecard(edit self) {
+  claim @season == old @season and @best_score == old @best_score
+
+  if @season.has_paraded() { @screen = :scorecard }
 }
 
 pub fn Play.select_mark_by(edit self, step: Int) {

@@ -46,7 +46,7 @@ fn handle_keys(edit play: Play) {
       if ui.is_pressed(:char('b')) { play.open_bay_choice() }
       if ui.is_pressed(:char('u')) { play.season.undo() }
       if ui.is_pressed(:char('r')) { play.bring_back_best() }
-      if ui.is_pressed(:char('s')) { play.review() }
+      if ui.is_pressed(:char('s')) { play.open_scorecard() }
 
       // Enter leads here from the other screens, so one press too many mustn't spend a rehearsal.
       if ui.is_pressed(:char('g')) { play.go_out() }

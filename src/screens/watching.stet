@@ -65,7 +65,7 @@ fn handle_events(edit play: Play, is_held: Bool) {
   if chrome.horizontal_step() is some(step) { play.playback.seek_by(step * wind_seconds, duration) }
   if ui.is_pressed(:char(' ')) { play.playback.is_paused = not play.playback.is_paused }
   if ui.is_pressed(:char('f')) { play.playback.is_fast = not play.playback.is_fast }
-  if ui.is_pressed(:enter) or ui.is_pressed(:escape) { play.review() }
+  if ui.is_pressed(:enter) or ui.is_pressed(:escape) { play.finish_and_record_score() }
   if not is_held and not play.playback.is_paused and ui.every("frame", frame_time) { play.tick() }
 }
 
