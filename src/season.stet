@@ -4,7 +4,7 @@ import ./judging { Scorecard, score_parade }
 import ./parade { Parade, march }
 import ./school { Avenue, Carnival, Group }
 
-part way_back
+part way_back, proofs/same_again
 
 pub const rehearsals = 3
 pub const changes_allowed = 3
@@ -126,15 +126,6 @@ spec fn is_one_move_apart(before: [Group], after: [Group]) -> Bool {
       before[..from] + before[from + 1..] == after[..to] + after[to + 1..]
     }
   }
-}
-
-// The same order and number give the same parade and the same marks, whatever came before it.
-pub proof fn same_order_same_outing(a: Season, b: Season, first: Size, second: Size) {
-  require a.carnival == b.carnival and first < a.outings.size and second < b.outings.size
-  require a.outings[first].parade.lineup == b.outings[second].parade.lineup
-  require a.outings[first].parade.let_by == b.outings[second].parade.let_by
-  claim a.outings[first].parade == b.outings[second].parade
-  claim a.outings[first].card == b.outings[second].card
 }
 
 pub fn Season.new(carnival: Carnival) -> Season {

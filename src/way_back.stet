@@ -50,18 +50,6 @@ pub fn Season.bring_back_best(edit self) -> Bool {
   true
 }
 
-// An order that's brought back parades just as it did before, and so scores the same.
-pub fn best_parades_the_same_again(take current: Season) -> Bool {
-  require current.has_paraded() and not current.is_over()
-  claim result
-
-  best = current.recent_outings()[current.best_index()]
-  if not current.bring_back_best() { return true }
-  current.go_out()
-  again = current.outings[current.outings.size - 1]
-  again.parade == best.parade and again.card == best.card
-}
-
 // Fills the places from the front, for when changes are free.
 fn Season.reach_freely(edit self, goal: Order) {
   proved require @outings.is_empty() and goal.lineup.size == @order.lineup.size
